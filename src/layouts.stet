@@ -1,0 +1,111 @@
+// The three ways to wind numbers into cells. An index counts cells along the winding, from 0.
+
+// The first cell is (0, 0), and y runs up. On the hexagonal grid each row sits half a cell to the
+// right of the one below, so its y axis leans.
+pub data Cell { x: Int, y: Int }
+
+// A ring is one turn of a spiral, or one row of the triangle. Each holds `ring_growth` more cells
+// than the last.
+pub table Layout | title: Str         | ring_growth: Int {
+  square         | "square spiral"    | 8
+  hex            | "hexagonal spiral" | 6
+  triangle       | "triangle"         | 2
+}
+
+// Returns the ring that holds an index. The first cell is ring 0 by itself.
+pub fn Layout.ring_of(self, index: Int) -> Int {
+  require index >= 0
+  claim result >= 0 and @ring_start(result) <= index < @ring_start(result + 1)
+
+  match self {
+    :square => (index.isqrt() + 1) / 2
+    :hex => {
+      ring = (index / 3).isqrt()
+      if index > 3 * ring * (ring + 1) { ring + 1 } else { ring }
+    }
+    :triangle => index.isqrt()
+  }
+}
+
+// Returns the first index in a ring.
+pub fn Layout.ring_start(self, ring: Int) -> Int {
+  require ring >= 0
+
+  if ring == 0 { return 0 }
+  match self {
+    :square => 4 * ring * (ring - 1) + 1
+    :hex => 3 * ring * (ring - 1) + 1
+    :triangle => ring * ring
+  }
+}
+
+pub fn Layout.cell_of(self, index: Int) -> Cell {
+  require index >= 0
+  claim @index_at(result) == index
+
+  ring = @ring_of(index)
+  match self {
+    :square => square_cell(ring, index - 4 * ring * ring)
+    :hex => hex_cell(ring, index - 3 * ring * ring)
+    :triangle => Cell { x: index - ring * ring - ring, y: -ring }
+  }
+}
+
+// Returns none for a cell that's beside or above the triangle. The spirals reach every cell.
+pub fn Layout.index_at(self, cell: Cell) -> Int? {
+  Cell { x, y } = cell
+  ring = @ring_at(cell)
+  match self {
+    :square => 4 * ring * ring + square_offset(ring, cell)
+    :hex => 3 * ring * ring + hex_offset(ring, cell)
+    :triangle => if x.abs() <= -y { ring * ring + ring + x } else { none }
+  }
+}
+
+// With the claim on `cell_of`, this says that every index has exactly one cell.
+pub proof fn no_index_has_two_cells(layout: Layout, one: Cell, other: Cell) {
+  claim if layout.index_at(one) is some(index) and layout.index_at(other) == index { one == other }
+}
+
+fn Layout.ring_at(self, cell: Cell) -> Int {
+  Cell { x, y } = cell
+  match self {
+    :square => max(x.abs(), y.abs())
+    :hex => max(max(x.abs(), y.abs()), (x + y).abs())
+    :triangle => -y
+  }
+}
+
+// A spiral's offsets count from the corner that's halfway around the ring. Both spirals run
+// counterclockwise, and these functions take the sides in that order.
+fn square_cell(ring: Int, offset: Int) -> Cell {
+  if offset <= -2 * ring { return Cell { x: ring, y: offset + 3 * ring } }
+  if offset <= 0 { return Cell { x: -ring - offset, y: ring } }
+  if offset <= 2 * ring { return Cell { x: -ring, y: ring - offset } }
+  Cell { x: offset - 3 * ring, y: -ring }
+}
+
+fn square_offset(ring: Int, cell: Cell) -> Int {
+  Cell { x, y } = cell
+  if x == ring and y > -ring { return y - 3 * ring }
+  if y == ring { return -ring - x }
+  if x == -ring { return ring - y }
+  3 * ring + x
+}
+
+fn hex_cell(ring: Int, offset: Int) -> Cell {
+  if offset <= -2 * ring { return Cell { x: -2 * ring - offset, y: 3 * ring + offset } }
+  if offset <= -ring { return Cell { x: -2 * ring - offset, y: ring } }
+  if offset <= 0 { return Cell { x: -ring, y: -offset } }
+  if offset <= ring { return Cell { x: offset - ring, y: -offset } }
+  if offset <= 2 * ring { return Cell { x: offset - ring, y: -ring } }
+  Cell { x: ring, y: offset - 3 * ring }
+}
+
+fn hex_offset(ring: Int, cell: Cell) -> Int {
+  Cell { x, y } = cell
+  if (x + y == ring and y > 0) or y == ring { return -2 * ring - x }
+  if x == -ring or x + y == -ring { return -y }
+  if y == -ring { return ring + x }
+  3 * ring + y
+}
