@@ -12,6 +12,12 @@ pub fn Chart.count(self) -> Int { @last - @first + 1 }
 // The outermost ring, which the range may only partly fill.
 pub fn Chart.outer_ring(self) -> Int { @layout.ring_of(@last - @first) }
 
+// The cells of the two outer rings, which include every cell on the chart's edge.
+pub fn Chart.rim(self) -> List<Cell> {
+  from = @layout.ring_start(max(@outer_ring() - 1, 0))
+  List.filled_by(@count() - from, at => @layout.cell_of(from + at))
+}
+
 pub fn Chart.cell_of(self, number: Int) -> Cell {
   require @first <= number <= @last
 

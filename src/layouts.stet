@@ -4,12 +4,46 @@
 // right of the one below, so its y axis leans.
 pub data Cell { x: Int, y: Int }
 
+// A step from a cell to one that touches it.
+pub data Direction { name: Text, x: Int, y: Int }
+
+pub fn Cell.moved(self, direction: Direction, steps: Int) -> Cell {
+  Cell { x: @x + steps * direction.x, y: @y + steps * direction.y }
+}
+
+const square_directions: List<Direction> = [
+  Direction { name: "right", x: 1, y: 0 },
+  Direction { name: "up-right", x: 1, y: 1 },
+  Direction { name: "up", x: 0, y: 1 },
+  Direction { name: "up-left", x: -1, y: 1 },
+  Direction { name: "left", x: -1, y: 0 },
+  Direction { name: "down-left", x: -1, y: -1 },
+  Direction { name: "down", x: 0, y: -1 },
+  Direction { name: "down-right", x: 1, y: -1 },
+]
+
+const hex_directions: List<Direction> = [
+  Direction { name: "right", x: 1, y: 0 },
+  Direction { name: "up-right", x: 0, y: 1 },
+  Direction { name: "up-left", x: -1, y: 1 },
+  Direction { name: "left", x: -1, y: 0 },
+  Direction { name: "down-left", x: 0, y: -1 },
+  Direction { name: "down-right", x: 1, y: -1 },
+]
+
 // A ring is one turn of a spiral, or one row of the triangle. Each holds `ring_growth` more cells
 // than the last.
 pub table Layout | title: Str         | ring_growth: Int {
   square         | "square spiral"    | 8
   hex            | "hexagonal spiral" | 6
   triangle       | "triangle"         | 2
+}
+
+pub fn Layout.directions(self) -> List<Direction> {
+  match self {
+    :square | :triangle => square_directions
+    :hex => hex_directions
+  }
 }
 
 // Returns the ring that holds an index. The first cell is ring 0 by itself.
