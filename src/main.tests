@@ -3,8 +3,36 @@ import server/scenarios { CommandResult, run_command }
 
 fn with_tool(scene: fn()) { scenarios.run(main, autostart: false, scene) }
 
-test "it counts the primes in the range" with scenarios {
+const euler = "--start 41 --count 1600 --layout triangle --top 2"
+const euler_report = """
+  41 to 1,640 in a triangle: 247 of 1,600 prime.
+  The richest rays of at least 20 cells:
+
+  #  Formula         n        Direction  Primes    Richness
+  1  n² + n + 41     0 to 39  down       40 of 40  5.61 × usual
+  2  n² + 37n + 401  0 to 21  down       13 of 22  3.98 × usual
+
+  """
+
+test "it prints the formulas of the richest rays" with scenarios {
   with_tool(() => {
-    expect run_command("--start 10 --count 10") == CommandResult { stdout: "4 primes\n" }
+    expect run_command(euler) == CommandResult { stdout: euler_report }
+    expect not run_command("{euler} --min-length 23").stdout.contains("n² + 37n + 401")
+    expect run_command("--start 2 --count 1").stdout
+      == "2 to 2 in a square spiral: 1 of 1 prime.\nNo rays of at least 3 cells were ranked.\n"
+  })
+}
+
+fn refusal(message: Str) -> CommandResult {
+  CommandResult { exit_code: 2, stderr: "primewall: {message} (see --help)\n" }
+}
+
+test "numbers that are out of range are refused" with scenarios {
+  with_tool(() => {
+    expect run_command("--start -1") == refusal("--start must be at least 0")
+    expect run_command("--count 0") == refusal("--count must be 1 to 281474976710654")
+    expect run_command("--min-length 2") == refusal("--min-length must be at least 3")
+    expect run_command("--start 9223372036854775800 --count 6")
+      == refusal("the range goes past 9,223,372,036,854,775,804")
   })
 }

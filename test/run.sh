@@ -19,7 +19,7 @@ expect_text() {
 }
 
 expect_exit 0 "$PROGRAM" --count 1000
-expect_text out '168 primes'
+expect_text out '168 of 1,000 prime'
 
 expect_exit 0 "$PROGRAM" --help
 expect_text out usage

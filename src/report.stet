@@ -1,0 +1,40 @@
+// Puts the ranking into words.
+import unicode
+import ./charts { Chart }
+import ./ranking { Streak }
+import ./sieve { Primes }
+
+pub fn text(chart: Chart, primes: Primes, min_length: Int, streaks: [Streak]) -> Text {
+  var found = 0
+  for number in chart.first..=chart.last {
+    if primes.has(number) { found += 1 }
+  }
+
+  summary = "{title(chart)}: {found.with_commas()} of {chart.count().with_commas()} prime.\n"
+  candidates = "rays of at least {min_length.with_commas()} cells"
+  if streaks.is_empty() { return "{summary}No {candidates} were ranked.\n" }
+  "{summary}The richest {candidates}:\n\n{unicode.format_table(ranking_rows(streaks), [])}"
+}
+
+pub fn title(chart: Chart) -> Text {
+  "{chart.first.with_commas()} to {chart.last.with_commas()} in a {chart.layout.title}"
+}
+
+// Returns the headings, and then a row for each streak.
+pub fn ranking_rows(streaks: [Streak]) -> List<List<Text>> {
+  var rows: List<List<Text>> = [["#", "Formula", "n", "Direction", "Primes", "Richness"]]
+  for place, streak in streaks {
+    ray = streak.ray
+    richness = F64(streak.richness) / F64(ranking.usual_richness)
+    rows.push([
+      "{place + 1}",
+      ray.formula.text(),
+      "0 to {(ray.length - 1).with_commas()}",
+      ray.direction.name,
+      "{streak.primes.with_commas()} of {ray.length.with_commas()}",
+      "{richness.to_fixed(2)} × usual",
+    ])
+  }
+
+  rows
+}
