@@ -26,3 +26,14 @@ pub fn evaluate(formula: Str, n: Int) -> Int {
 
   total
 }
+
+pub fn count_divisors(number: Int) -> Int {
+  var count = 0
+  for divisor in 1..=number.isqrt() {
+    if number % divisor == 0 {
+      count += if divisor * divisor == number { 1 } else { 2 }
+    }
+  }
+
+  count
+}
