@@ -12,6 +12,9 @@ pub fn Chart.count(self) -> Int { @last - @first + 1 }
 // The outermost ring, which the range may only partly fill.
 pub fn Chart.outer_ring(self) -> Int { @layout.ring_of(@last - @first) }
 
+// The length of the widest row, if the outer ring were full.
+pub fn Chart.cells_across(self) -> Int { 2 * @outer_ring() + 1 }
+
 // The cells of the two outer rings, which include every cell on the chart's edge.
 pub fn Chart.rim(self) -> List<Cell> {
   from = @layout.ring_start(max(@outer_ring() - 1, 0))

@@ -55,7 +55,7 @@ pub fn Layout.ring_of(self, index: Int) -> Int {
     :square => (index.isqrt() + 1) / 2
     :hex => {
       ring = (index / 3).isqrt()
-      if index > 3 * ring * (ring + 1) { ring + 1 } else { ring }
+      if index.ceil_div(3) > ring * (ring + 1) { ring + 1 } else { ring }
     }
     :triangle => index.isqrt()
   }

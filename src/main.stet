@@ -2,27 +2,33 @@
 import cli
 import io
 import ./charts { Chart }
+import ./inks { Coloring }
 import ./layouts { Layout }
+import ./poster
+import ./ppm
 import ./ranking
 import ./rays
 import ./report
-import ./sieve { Primes }
 
-// The most items that a list can hold. Memory runs out long before that.
-const longest_list = 1 << 48
+// Any wider, and a picture's pixels might not fit in a list. Memory runs out long before that.
+const widest_chart = 1 << 22
 
 type Start = Int where it >= 0
-type Count = Int where 1 <= it <= longest_list - 2
+type Count = Int where it >= 1
 type MinLength = Int where it >= rays.shortest_ray
+type CellSize = Int where it >= 1
 
 // Winds whole numbers into a spiral or a triangle, and prints the formulas of the straight rays
-// that are richest in primes.
+// that are richest in primes. With --out, it also draws the chart.
 data Options {
-  start: Start = 1,          // the first number
-  count: Count = 1_000_000,  // how many numbers
-  layout: Layout = :square,  // how they're wound
-  min_length: MinLength?,    // the shortest ray to rank, or else half the rings or rows
-  top: Size = 5,             // how many rays to rank
+  start: Start = 1,           // the first number
+  count: Count = 1_000_000,   // how many numbers
+  layout: Layout = :square,   // how they're wound
+  min_length: MinLength?,     // the shortest ray to rank, or else half the rings or rows
+  top: Size = 5,              // how many rays to rank
+  out: cli.FileOrDash?,       // where to save the picture, or - to print it
+  colorings: List<Coloring>,  // what to color by, or else primes; repeat it to combine them
+  cell_size: CellSize?,       // the width of a cell, or else one that suits the count
 } where count - 1 <= charts.largest_number - start, "the range goes past 9,223,372,036,854,775,804"
 
 Options is cli.Cli {
@@ -30,24 +36,40 @@ Options is cli.Cli {
   count as "-n --count N",
   layout as "-l --layout",
   min_length as "-m --min-length N",
-  top as "-t --top N"
+  top as "-t --top N",
+  out as "-o --out FILE",
+  colorings as "-c --color",
+  cell_size as "--cell-size PIXELS"
 }
 
-fn run(options: Options) {
-  chart = Chart {
-    layout: options.layout,
-    first: options.start,
-    last: options.start + (options.count - 1),
-  }
-
-  primes = Primes(chart.first, chart.last + 1)
+fn run(options: Options, chart: Chart, cell_size: Int) {
+  primes = inks.primes_around(chart)
   min_length = options.min_length else max(chart.outer_ring().ceil_div(2), rays.shortest_ray)
   streaks = ranking.rank(chart, primes, min_length, options.top)
-  io.with_stdout(add => add(report.text(chart, primes, min_length, streaks)))
+  words = report.text(chart, primes, min_length, streaks)
+
+  if options.out is some(out) {
+    picture = poster.compose(chart, inks.choose(chart, primes, options.colorings), cell_size)
+    io.save_or_print(out.path(), add => ppm.write(picture, add))
+
+    // The ranking mustn't end up inside a picture that's printed.
+    if out.file() is none { return io.print_error(words.trim_end()) }
+  }
+
+  io.with_stdout(add => add(words))
 }
 
 fn main() -> u8 {
   options = cli.read<Options>("primewall") catch e { return cli.report(e) }
-  run(options) catch e { return io.report(1, "primewall: {e}") }
+  last = options.start + (options.count - 1)
+  chart = Chart { layout: options.layout, first: options.start, last }
+  cell_size = options.cell_size else poster.usual_cell_size(chart)
+  if cell_size > widest_chart / chart.cells_across() {
+    return cli.report(
+      cli.invalid("primewall", "the chart would be over {widest_chart} pixels wide")
+    )
+  }
+
+  run(options, chart, cell_size) catch e { return io.report(1, "primewall: {e}") }
   0
 }

@@ -1,5 +1,5 @@
 // These tests run the real main on a simulated machine.
-import server/scenarios { CommandResult, run_command }
+import server/scenarios { CommandResult, read_file_bytes, run_command }
 
 fn with_tool(scene: fn()) { scenarios.run(main, autostart: false, scene) }
 
@@ -30,9 +30,25 @@ fn refusal(message: Str) -> CommandResult {
 test "numbers that are out of range are refused" with scenarios {
   with_tool(() => {
     expect run_command("--start -1") == refusal("--start must be at least 0")
-    expect run_command("--count 0") == refusal("--count must be 1 to 281474976710654")
+    expect run_command("--count 0") == refusal("--count must be at least 1")
+    too_wide = refusal("the chart would be over 4194304 pixels wide")
+    expect run_command("--count 9223372036854775804") == too_wide
+    expect run_command("--count 9223372036854775804 --layout hex") == too_wide
+    expect run_command("--cell-size 9223372036854775807 --out wall.ppm") == too_wide
     expect run_command("--min-length 2") == refusal("--min-length must be at least 3")
     expect run_command("--start 9223372036854775800 --count 6")
       == refusal("the range goes past 9,223,372,036,854,775,804")
+  })
+}
+
+test "it saves a picture, or says why it can't" with scenarios {
+  with_tool(() => {
+    expect run_command("{euler} --cell-size 2 --out wall.ppm")
+      == CommandResult { stdout: euler_report }
+    expect read_file_bytes("wall.ppm") is some(saved) and saved.starts_with("P6\n")
+    expect run_command("{euler} --out missing/wall.ppm") == CommandResult {
+      exit_code: 1,
+      stderr: "primewall: \"missing/wall.ppm\": no such file or folder\n",
+    }
   })
 }

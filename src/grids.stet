@@ -1,0 +1,53 @@
+// Where cells go in a picture, and what shape they are.
+import ./charts { Chart }
+import ./geometry { Rect }
+import ./layouts { Cell, Layout }
+
+// Smaller cells have too few pixels to look like hexagons, so they're laid like bricks.
+const smallest_hexagon = 6
+
+// A hexagon's top and bottom reach `tip` pixels in between the cells of the next row.
+pub data Grid { cell_width: Int, row_height: Int, tip: Int, leans: Bool }
+
+pub fn Grid.new(layout: Layout, cell_width: Int) -> Grid {
+  if layout != :hex {
+    return Grid { cell_width, row_height: cell_width, tip: 0, leans: false }
+  }
+
+  row_height = (cell_width * 866 + 500) / 1000  // A regular hexagon's rows are √3 / 2 apart.
+  tip = if cell_width < smallest_hexagon { 0 } else { (row_height + 1) / 3 }
+  Grid { cell_width, row_height, tip, leans: true }
+}
+
+// The rectangle around a cell.
+pub fn Grid.place(self, cell: Cell) -> Rect {
+  lean = if @leans { (cell.y * @cell_width).floor_div(2) } else { 0 }
+  Rect {
+    left: cell.x * @cell_width + lean,
+    top: -cell.y * @row_height,
+    width: @cell_width,
+    height: @row_height + @tip,
+  }
+}
+
+// The rectangle around all of a chart's cells.
+pub fn Grid.bounds(self, chart: Chart) -> Rect {
+  var bounds = @place(chart.cell_of(chart.first))
+  for cell in chart.rim() { bounds = bounds.union(@place(cell)) }
+  bounds
+}
+
+// How many pixels at each end of a line of a cell's rectangle belong to its neighbors. The top tip
+// is the complement of the bottom one, so that rows meet with no gaps.
+pub fn Grid.inset(self, line: Int) -> Int {
+  if line < @tip { return @cell_width / 2 - @taper(line) }
+  if line >= @row_height { @taper(line - @row_height) } else { 0 }
+}
+
+fn Grid.taper(self, depth: Int) -> Int { (2 * depth + 1) * @cell_width / (4 * @tip) }
+
+expect Grid(:square, 10).bounds(Chart { layout: :square, first: 1, last: 16 })
+  == Rect { left: -10, top: -20, width: 40, height: 40 }
+
+expect Grid(:hex, 10).bounds(Chart { layout: :hex, first: 1, last: 7 })
+  == Rect { left: -10, top: -9, width: 30, height: 30 }

@@ -1,0 +1,45 @@
+import ./by_hand
+import ./charts { Chart }
+import ./layouts { Layout }
+import ./poster
+
+fn picture_of(chart: Chart, cell_size: Int) -> Picture {
+  poster.compose(chart, inks.choose(chart, inks.primes_around(chart), [:primes]), cell_size)
+}
+
+fn Canvas.color_at(self, x: Int, y: Int) -> Color {
+  at = 3 * ((y - @frame.top) * @frame.width + x - @frame.left)
+  u32(@bytes[at]) * 65536 + u32(@bytes[at + 1]) * 256 + @bytes[at + 2]
+}
+
+fn Canvas.count(self, rect: Rect, color: Color) -> Int {
+  var count = 0
+  for y in rect.top..rect.bottom() {
+    for x in rect.left..rect.right() {
+      if @color_at(x, y) == color { count += 1 }
+    }
+  }
+
+  count
+}
+
+test "at the smallest size, each number is exactly one pixel of the right color" {
+  chart = Chart { layout: each(Layout.all), first: 1, last: 1000 }
+  picture = picture_of(chart, 1)
+  canvas = paint(picture)
+  bounds = picture.grid.bounds(chart)
+  expect canvas.count(bounds, Ink.prime.color) == 168
+  expect canvas.count(bounds, Ink.not_prime.color) == 832
+  for number in 1..=1000 {
+    pixel = picture.grid.place(chart.cell_of(number))
+    expect (canvas.color_at(pixel.left, pixel.top) == Ink.prime.color) == by_hand.is_prime(number)
+  }
+}
+
+test "hexagons of any size meet with no gaps" {
+  size = each(1..24)
+  chart = Chart { layout: :hex, first: 1, last: 91 }
+  picture = picture_of(chart, size)
+  middle = picture.grid.place(chart.cell_of(1)).grown(2 * size)
+  expect paint(picture).count(middle, pictures.background) == 0
+}
