@@ -9,6 +9,7 @@ import ./ppm
 import ./ranking
 import ./rays
 import ./report
+import ./svg
 
 // Any wider, and a picture's pixels might not fit in a list. Memory runs out long before that.
 const widest_chart = 1 << 22
@@ -17,6 +18,7 @@ type Start = Int where it >= 0
 type Count = Int where it >= 1
 type MinLength = Int where it >= rays.shortest_ray
 type CellSize = Int where it >= 1
+type Format = svg | ppm
 
 // Winds whole numbers into a spiral or a triangle, and prints the formulas of the straight rays
 // that are richest in primes. With --out, it also draws the chart.
@@ -26,7 +28,8 @@ data Options {
   layout: Layout = :square,   // how they're wound
   min_length: MinLength?,     // the shortest ray to rank, or else half the rings or rows
   top: Size = 5,              // how many rays to rank
-  out: cli.FileOrDash?,       // where to save the picture, or - to print it
+  out: cli.FileOrDash?,       // where to save the picture
+  format: Format?,            // the picture's format, or else ppm for FILE.ppm and svg for others
   colorings: List<Coloring>,  // what to color by, or else primes; repeat it to combine them
   cell_size: CellSize?,       // the width of a cell, or else one that suits the count
 } where count - 1 <= charts.largest_number - start, "the range goes past 9,223,372,036,854,775,804"
@@ -38,8 +41,13 @@ Options is cli.Cli {
   min_length as "-m --min-length N",
   top as "-t --top N",
   out as "-o --out FILE",
+  format as "-f --format",
   colorings as "-c --color",
   cell_size as "--cell-size PIXELS"
+}
+
+fn format_named(file_name: Str) -> Format {
+  if file_name.lower_ascii().ends_with(".ppm") { :ppm } else { :svg }
 }
 
 fn run(options: Options, chart: Chart, cell_size: Int) {
@@ -50,7 +58,10 @@ fn run(options: Options, chart: Chart, cell_size: Int) {
 
   if options.out is some(out) {
     picture = poster.compose(chart, inks.choose(chart, primes, options.colorings), cell_size)
-    io.save_or_print(out.path(), add => ppm.write(picture, add))
+    io.save_or_print(out.path(), add => match options.format else format_named(out.text()) {
+      :svg => svg.write(picture, add)
+      :ppm => ppm.write(picture, add)
+    })
 
     // The ranking mustn't end up inside a picture that's printed.
     if out.file() is none { return io.print_error(words.trim_end()) }

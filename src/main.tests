@@ -52,3 +52,24 @@ test "it saves a picture, or says why it can't" with scenarios {
     }
   })
 }
+
+test "the format goes by the file's name, unless one is chosen" with scenarios {
+  with_tool(() => {
+    for (name, options, header) in [
+      ("a.svg", "", "<svg"),
+      ("B.PPM", "", "P6"),
+      ("c", "--format ppm", "P6"),
+    ] {
+      expect run_command("--count 9 --cell-size 1 --out {name} {options}").exit_code == 0
+      expect read_file_bytes(name) is some(saved) and saved.starts_with(header)
+    }
+  })
+}
+
+test "when the picture is printed, the ranking goes to standard error" with scenarios {
+  with_tool(() => {
+    printed = run_command("{euler} --out -")
+    expect printed.stdout.starts_with("<svg") and printed.stdout.ends_with("</svg>\n")
+    expect (printed.exit_code, printed.stderr) == (0, euler_report)
+  })
+}

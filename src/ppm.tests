@@ -1,11 +1,7 @@
 import ./by_hand
 import ./charts { Chart }
 import ./layouts { Layout }
-import ./poster
-
-fn picture_of(chart: Chart, cell_size: Int) -> Picture {
-  poster.compose(chart, inks.choose(chart, inks.primes_around(chart), [:primes]), cell_size)
-}
+import ./samples { picture_of }
 
 fn Canvas.color_at(self, x: Int, y: Int) -> Color {
   at = 3 * ((y - @frame.top) * @frame.width + x - @frame.left)

@@ -1,0 +1,46 @@
+// Writes a picture as an SVG file, a piece at a time.
+import ./geometry { Rect }
+import ./grids { Grid }
+import ./inks { Color, Ink }
+import ./pictures { Picture }
+
+// Viewers slow down or give up on a path that's megabytes long.
+const cells_per_path = 1000
+
+pub fn write<E>(picture: Picture, add: fn([u8]) fails E) {
+  Rect { left, top, width, height } = picture.frame
+  add("<svg xmlns='http://www.w3.org/2000/svg' width='{width}' height='{height}'")
+  add(" viewBox='{left} {top} {width} {height}'>\n")
+  add(rect_element(picture.frame, pictures.background))
+  for ink in Ink.all { write_cells(picture, ink, add) }
+  add("</svg>\n")
+}
+
+fn write_cells<E>(picture: Picture, ink: Ink, add: fn([u8]) fails E) {
+  shape = cell_shape(picture.grid)
+  var written = 0
+  picture.each_cell(ink, cell => {
+    if written % cells_per_path == 0 { add("<path fill='{hex(ink.color)}' d='") }
+    add("M{cell.left} {cell.top + picture.grid.tip}{shape}")
+    written += 1
+    if written % cells_per_path == 0 { add("'/>\n") }
+  })
+
+  if written % cells_per_path != 0 { add("'/>\n") }
+}
+
+// The path around a cell, from the top of its left side.
+fn cell_shape(grid: Grid) -> Text {
+  Grid { cell_width, row_height, tip, .. } = grid
+  if tip == 0 { return "h{cell_width}v{row_height}h-{cell_width}z" }
+
+  half = F64(cell_width) / 2.0
+  "l{half} -{tip} {half} {tip}v{row_height - tip}l-{half} {tip} -{half} -{tip}z"
+}
+
+fn rect_element(rect: Rect, color: Color) -> Text {
+  Rect { left, top, width, height } = rect
+  "<rect x='{left}' y='{top}' width='{width}' height='{height}' fill='{hex(color)}'/>\n"
+}
+
+fn hex(color: Color) -> Text { "#{Int(color).hex(6)}" }
