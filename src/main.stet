@@ -57,7 +57,8 @@ fn run(options: Options, chart: Chart, cell_size: Int) {
   words = report.text(chart, primes, min_length, streaks)
 
   if options.out is some(out) {
-    picture = poster.compose(chart, inks.choose(chart, primes, options.colorings), cell_size)
+    picture =
+      poster.compose(chart, inks.choose(chart, primes, options.colorings), streaks, cell_size)
     io.save_or_print(out.path(), add => match options.format else format_named(out.text()) {
       :svg => svg.write(picture, add)
       :ppm => ppm.write(picture, add)

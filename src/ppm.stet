@@ -1,7 +1,8 @@
 // Paints a picture into pixels, and writes them as a binary PPM file.
+import ./font
 import ./geometry { Rect }
 import ./inks { Color, Ink }
-import ./pictures { Picture }
+import ./pictures { Label, Picture }
 
 pub fn write<E>(picture: Picture, add: fn([u8]) fails E) {
   canvas = paint(picture)
@@ -17,6 +18,8 @@ fn paint(picture: Picture) -> Canvas {
   var canvas = Canvas { frame, bytes: List.filled(3 * frame.width * frame.height, u8(0)) }
   canvas.fill(frame, pictures.background)
   for ink in Ink.all { canvas.paint_cells(picture, ink) }
+  for patch in picture.patches { canvas.fill(patch.rect, patch.color) }
+  for label in picture.labels { canvas.paint_label(label) }
   canvas
 }
 
@@ -26,6 +29,20 @@ fn Canvas.paint_cells(edit self, picture: Picture, ink: Ink) {
       inset = picture.grid.inset(line)
       for x in cell.left + inset..cell.right() - inset { @set(x, cell.top + line, ink.color) }
     }
+  })
+}
+
+fn Canvas.paint_label(edit self, label: Label) {
+  scale = label.scale
+  font.each_dot(label.text, (x, y) => {
+    dot = Rect {
+      left: label.left + x * scale,
+      top: label.top + y * scale,
+      width: scale,
+      height: scale,
+    }
+
+    @fill(dot, label.color)
   })
 }
 

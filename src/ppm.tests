@@ -35,7 +35,33 @@ test "at the smallest size, each number is exactly one pixel of the right color"
 test "hexagons of any size meet with no gaps" {
   size = each(1..24)
   chart = Chart { layout: :hex, first: 1, last: 91 }
-  picture = picture_of(chart, size)
+  picture = Picture { ..picture_of(chart, size), labels: [] }
   middle = picture.grid.place(chart.cell_of(1)).grown(2 * size)
   expect paint(picture).count(middle, pictures.background) == 0
+}
+
+test "the font can write every name that may be on a chart" {
+  var names = Ink.all.map(ink => copy ink.meaning)
+  for layout in Layout.all {
+    names.push(layout.title)
+    for direction in layout.directions() { names.push(direction.name) }
+  }
+
+  for name in names {
+    font.each_dot(name, (x, _) => { expect x < font.width(name) })
+  }
+}
+
+type SmallCell = Int where 1 <= it <= 30
+
+test "nothing is painted off the paper" (
+  layout: Layout,
+  first: u32,
+  more: u8,
+  size: SmallCell,
+  top: u8,
+  coloring: inks.Coloring,
+) {
+  picture = picture_of(Chart { layout, first, last: Int(first) + more }, size, top, coloring)
+  expect paint(picture).bytes.size == 3 * picture.frame.width * picture.frame.height
 }

@@ -1,8 +1,20 @@
 import ./charts { Chart }
-import ./inks
+import ./inks { Coloring }
 import ./pictures { Picture }
 import ./poster
+import ./ranking { Streak }
 
-pub fn picture_of(chart: Chart, cell_size: Int) -> Picture {
-  poster.compose(chart, inks.choose(chart, inks.primes_around(chart), [:primes]), cell_size)
+pub fn streaks_of(chart: Chart, top: Size, min_length: Int) -> List<Streak> {
+  ranking.rank(chart, inks.primes_around(chart), min_length, top)
+}
+
+pub fn picture_of(
+  chart: Chart,
+  cell_size: Int,
+  top: Size = 0,
+  coloring: Coloring = :primes,
+  min_length: Int = 3,
+) -> Picture {
+  chosen = inks.choose(chart, inks.primes_around(chart), [coloring])
+  poster.compose(chart, chosen, streaks_of(chart, top, min_length), cell_size)
 }

@@ -1,8 +1,10 @@
 // Writes a picture as an SVG file, a piece at a time.
+import markup
+import ./font
 import ./geometry { Rect }
 import ./grids { Grid }
 import ./inks { Color, Ink }
-import ./pictures { Picture }
+import ./pictures { Label, Picture }
 
 // Viewers slow down or give up on a path that's megabytes long.
 const cells_per_path = 1000
@@ -10,9 +12,11 @@ const cells_per_path = 1000
 pub fn write<E>(picture: Picture, add: fn([u8]) fails E) {
   Rect { left, top, width, height } = picture.frame
   add("<svg xmlns='http://www.w3.org/2000/svg' width='{width}' height='{height}'")
-  add(" viewBox='{left} {top} {width} {height}'>\n")
+  add(" viewBox='{left} {top} {width} {height}' font-family='monospace'>\n")
   add(rect_element(picture.frame, pictures.background))
   for ink in Ink.all { write_cells(picture, ink, add) }
+  for patch in picture.patches { add(rect_element(patch.rect, patch.color)) }
+  for label in picture.labels { add(text_element(label)) }
   add("</svg>\n")
 }
 
@@ -41,6 +45,14 @@ fn cell_shape(grid: Grid) -> Text {
 fn rect_element(rect: Rect, color: Color) -> Text {
   Rect { left, top, width, height } = rect
   "<rect x='{left}' y='{top}' width='{width}' height='{height}' fill='{hex(color)}'/>\n"
+}
+
+// `textLength` makes the viewer's font take the same room as our own.
+fn text_element(label: Label) -> Text {
+  escaped: Html = "{label.text}"
+  baseline = label.top + font.digit_height * label.scale
+  place = "x='{label.left}' y='{baseline}' textLength='{label.bounds().width}'"
+  "<text {place} font-size='{9 * label.scale}' fill='{hex(label.color)}'>{escaped.xml()}</text>\n"
 }
 
 fn hex(color: Color) -> Text { "#{Int(color).hex(6)}" }
