@@ -1,5 +1,7 @@
 // Places in a picture, in pixels, with y running down.
+import vectors
 
+pub type Point = vectors.Vec2<F64>
 pub data Rect { left: Int, top: Int, width: Int, height: Int }
 
 pub fn Rect.right(self) -> Int { @left + @width }
@@ -24,4 +26,28 @@ pub fn Rect.union(self, other: Rect) -> Rect {
     width: max(@right(), other.right()) - left,
     height: max(@bottom(), other.bottom()) - top,
   }
+}
+
+pub fn Rect.overlaps(self, other: Rect) -> Bool {
+  @left < other.right()
+    and other.left < @right()
+    and @top < other.bottom()
+    and other.top < @bottom()
+}
+
+pub fn Rect.center(self) -> Point {
+  vectors.vec2(F64(@left) + F64(@width) / 2.0, F64(@top) + F64(@height) / 2.0)
+}
+
+pub fn Rect.square_around(center: Point, size: Int) -> Rect {
+  Rect {
+    left: pixel_of(center.x) - size / 2,
+    top: pixel_of(center.y) - size / 2,
+    width: size,
+    height: size,
+  }
+}
+
+pub fn pixel_of(position: F64) -> Int {
+  position.floor().to_int() else panic("a picture's size is limited")
 }

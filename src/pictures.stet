@@ -1,7 +1,7 @@
 // A picture that's laid out, and ready to be written in any format.
 import ./charts { Chart }
 import ./font
-import ./geometry { Rect }
+import ./geometry { Point, Rect }
 import ./grids { Grid }
 import ./inks { Color, Ink }
 
@@ -22,12 +22,36 @@ pub fn Label.bounds(self) -> Rect {
   Rect { left: @left, top: @top, width: @scale * font.width(@text), height: @scale * font.height }
 }
 
+// A band around the line between two points, with round ends. It begins `radius` from that line.
+pub data Outline { from: Point, to: Point, radius: F64, thickness: F64, color: Color }
+
+// A plain line is an outline with nothing inside it.
+pub fn Outline.line(from: Point, to: Point, width: F64, color: Color) -> Outline {
+  Outline { from, to, radius: 0.0, thickness: width / 2.0, color }
+}
+
+pub fn Outline.outer_radius(self) -> F64 { @radius + @thickness }
+
+pub fn Outline.bounds(self) -> Rect {
+  ends = Rect.square_around(@from, 1).union(Rect.square_around(@to, 1))
+  ends.grown(geometry.pixel_of(@outer_radius()) + 1)
+}
+
+// How far a point is from the line down the outline's middle.
+pub fn Outline.distance_to(self, point: Point) -> F64 {
+  line = @to - @from
+  heading = line.normalize_or_zero()
+  along = (point - @from).dot(heading).clamp(0.0, line.length())
+  (point - @from - heading.scale(along)).length()
+}
+
 // `inks` has one for each of the chart's numbers, and `frame` is the edge of the paper.
 pub data Picture {
   chart: Chart,
   grid: Grid,
   inks: List<Ink>,
   frame: Rect,
+  outlines: List<Outline> = [],
   patches: List<Patch> = [],
   labels: List<Label> = [],
 }
@@ -38,9 +62,22 @@ pub fn Picture.add_patch(edit self, patch: Patch) {
   @patches.push(patch)
 }
 
+pub fn Picture.add_outline(edit self, outline: Outline) {
+  @frame = @frame.union(outline.bounds())
+  @outlines.push(outline)
+}
+
 pub fn Picture.add_label(edit self, take label: Label) {
   @frame = @frame.union(label.bounds())
   @labels.push(label)
+}
+
+// Returns the inks to draw before the outlines, and those to draw after. Primes go on top when
+// they're small enough for an outline to hide.
+pub fn Picture.ink_layers(self) -> (List<Ink>, List<Ink>) {
+  is_fine = @outlines.any(outline => 4.0 * outline.thickness > F64(@grid.cell_width))
+  above = Ink.all.filter(ink => is_fine and ink.means_prime)
+  (Ink.all.filter(ink => not above.has(ink)), above)
 }
 
 // Calls `visit` with the rectangle of each cell that has this ink.

@@ -4,16 +4,13 @@ import ./font
 import ./geometry { Rect }
 import ./grids { Grid }
 import ./inks { Color, Ink }
+import ./markers
 import ./pictures { Label, Patch, Picture }
 import ./ranking { Streak }
 import ./report
 
 const bright_text: Color = 0xf1f3fa
 const soft_text: Color = 0xaab4d0
-
-const streak_colors: List<Color> = [
-  0xff5c7a, 0x4ade80, 0x5aa9ff, 0xff9f43, 0xd98bff, 0x2dd4bf, 0xc8e64a,
-]
 
 // These are in dots of the font.
 const line_height = 14
@@ -31,14 +28,13 @@ pub fn compose(chart: Chart, take inks: List<Ink>, streaks: [Streak], cell_size:
   // The lettering grows with the chart, so that it can be read when the whole is in view.
   scale = max(2, cells.width / 500)
   add_numbers(edit picture)
+  markers.add(edit picture, cells, streaks, scale)
   add_title(edit picture, cells, scale)
   add_key(edit picture, cells, scale)
   if not streaks.is_empty() { add_ranking(edit picture, cells, streaks, scale) }
   picture.frame = picture.frame.grown(margin * scale)
   picture
 }
-
-fn streak_color(place: Size) -> Color { streak_colors[place % streak_colors.size] }
 
 // Writes each number in its cell, if the longest one fits.
 fn add_numbers(edit picture: Picture) {
@@ -111,7 +107,7 @@ fn add_ranking(edit picture: Picture, cells: Rect, streaks: [Streak], scale: Int
   lefts = centered_columns(widths, column_gap * scale, cells)
   var top = picture.frame.bottom() + line_height * scale
   for at, row in rows {
-    color = if at == 0 { soft_text } else { streak_color(at - 1) }
+    color = if at == 0 { soft_text } else { markers.color_of(at - 1) }
     for column, text in row {
       picture.add_label(Label { text, left: lefts[column], top, scale, color })
     }

@@ -2,9 +2,9 @@ import ./samples { picture_of }
 
 const euler = Chart { layout: :triangle, first: 41, last: 1640 }
 
-test "a poster has a title, a key to the inks that it uses, and the ranking" {
+test "a poster has a badge, a title, a key to the inks that it uses, and the ranking" {
   expect picture_of(euler, 1, top: 1, min_length: 20).labels.map(label => label.text).join("|")
-    == "41 to 1,640 in a triangle|prime|not prime|#|Formula|n|Direction|Primes|Richness|"
+    == "1|41 to 1,640 in a triangle|prime|not prime|#|Formula|n|Direction|Primes|Richness|"
       + "1|n² + n + 41|0 to 39|down|40 of 40|5.61 × usual"
 }
 

@@ -1,8 +1,9 @@
 // Paints a picture into pixels, and writes them as a binary PPM file.
+import vectors { vec2 }
 import ./font
-import ./geometry { Rect }
+import ./geometry { Rect, pixel_of }
 import ./inks { Color, Ink }
-import ./pictures { Label, Picture }
+import ./pictures { Label, Outline, Picture }
 
 pub fn write<E>(picture: Picture, add: fn([u8]) fails E) {
   canvas = paint(picture)
@@ -17,7 +18,10 @@ fn paint(picture: Picture) -> Canvas {
   frame = picture.frame
   var canvas = Canvas { frame, bytes: List.filled(3 * frame.width * frame.height, u8(0)) }
   canvas.fill(frame, pictures.background)
-  for ink in Ink.all { canvas.paint_cells(picture, ink) }
+  (below, above) = picture.ink_layers()
+  for ink in below { canvas.paint_cells(picture, ink) }
+  for outline in picture.outlines { canvas.paint_outline(outline) }
+  for ink in above { canvas.paint_cells(picture, ink) }
   for patch in picture.patches { canvas.fill(patch.rect, patch.color) }
   for label in picture.labels { canvas.paint_label(label) }
   canvas
@@ -30,6 +34,32 @@ fn Canvas.paint_cells(edit self, picture: Picture, ink: Ink) {
       for x in cell.left + inset..cell.right() - inset { @set(x, cell.top + line, ink.color) }
     }
   })
+}
+
+// Edges aren't blended, so a pixel is either a number's color or an outline's.
+fn Canvas.paint_outline(edit self, outline: Outline) {
+  bounds = outline.bounds()
+  for y in bounds.top..bounds.bottom() {
+    (left, right) = columns_near(outline, y)
+    for x in left..right {
+      distance = outline.distance_to(vec2(F64(x) + 0.5, F64(y) + 0.5))
+      if outline.radius <= distance <= outline.outer_radius() { @set(x, y, outline.color) }
+    }
+  }
+}
+
+// The part of a row that an outline may touch, which for a long diagonal is very little of it.
+fn columns_near(outline: Outline, y: Int) -> (Int, Int) {
+  bounds = outline.bounds()
+  line = outline.to - outline.from
+  if line.y.abs() < 1.0 { return (bounds.left, bounds.right()) }
+
+  crossing = outline.from.x + (F64(y) + 0.5 - outline.from.y) * line.x / line.y
+  reach = outline.outer_radius() * line.length() / line.y.abs()
+  (
+    max(pixel_of(crossing - reach), bounds.left),
+    min(pixel_of(crossing + reach) + 1, bounds.right()),
+  )
 }
 
 fn Canvas.paint_label(edit self, label: Label) {

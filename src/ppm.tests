@@ -65,3 +65,12 @@ test "nothing is painted off the paper" (
   picture = picture_of(Chart { layout, first, last: Int(first) + more }, size, top, coloring)
   expect paint(picture).bytes.size == 3 * picture.frame.width * picture.frame.height
 }
+
+test "outlines are painted, and hide no prime" {
+  chart = Chart { layout: each(Layout.all), first: 1, last: 10_000 }
+  picture = picture_of(chart, 1, top: 5, min_length: 20)
+  canvas = paint(picture)
+  cells = picture.grid.bounds(chart)
+  expect canvas.count(cells, Ink.prime.color) == 1229
+  for outline in picture.outlines { expect canvas.count(cells, outline.color) >= 20 }
+}

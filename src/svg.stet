@@ -1,10 +1,11 @@
 // Writes a picture as an SVG file, a piece at a time.
 import markup
+import vectors { vec2 }
 import ./font
-import ./geometry { Rect }
+import ./geometry { Point, Rect }
 import ./grids { Grid }
 import ./inks { Color, Ink }
-import ./pictures { Label, Picture }
+import ./pictures { Label, Outline, Picture }
 
 // Viewers slow down or give up on a path that's megabytes long.
 const cells_per_path = 1000
@@ -14,7 +15,10 @@ pub fn write<E>(picture: Picture, add: fn([u8]) fails E) {
   add("<svg xmlns='http://www.w3.org/2000/svg' width='{width}' height='{height}'")
   add(" viewBox='{left} {top} {width} {height}' font-family='monospace'>\n")
   add(rect_element(picture.frame, pictures.background))
-  for ink in Ink.all { write_cells(picture, ink, add) }
+  (below, above) = picture.ink_layers()
+  for ink in below { write_cells(picture, ink, add) }
+  for outline in picture.outlines { add(outline_element(outline)) }
+  for ink in above { write_cells(picture, ink, add) }
   for patch in picture.patches { add(rect_element(patch.rect, patch.color)) }
   for label in picture.labels { add(text_element(label)) }
   add("</svg>\n")
@@ -41,6 +45,20 @@ fn cell_shape(grid: Grid) -> Text {
   half = F64(cell_width) / 2.0
   "l{half} -{tip} {half} {tip}v{row_height - tip}l-{half} {tip} -{half} -{tip}z"
 }
+
+// The stroke goes along one side, around the far end, and back.
+fn outline_element(outline: Outline) -> Text {
+  Outline { from, to, thickness, color, .. } = outline
+  radius = outline.radius + thickness / 2.0
+  heading = (to - from).normalize_or_zero()
+  side = vec2(heading.y, -heading.x).scale(radius)
+  turn = "A{radius} {radius} 0 0 1"
+  out = "M{pair(from + side)}L{pair(to + side)}{turn} {pair(to - side)}"
+  back = "L{pair(from - side)}{turn} {pair(from + side)}z"
+  "<path fill='none' stroke='{hex(color)}' stroke-width='{thickness}' d='{out}{back}'/>\n"
+}
+
+fn pair(point: Point) -> Text { "{point.x.to_fixed(2)} {point.y.to_fixed(2)}" }
 
 fn rect_element(rect: Rect, color: Color) -> Text {
   Rect { left, top, width, height } = rect

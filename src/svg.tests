@@ -39,3 +39,12 @@ test "every number is drawn once, in its own cell and color" {
 }
 
 expect cell_shape(Grid(:hex, 21)) == "l10.5 -6 10.5 6v12l-10.5 6 -10.5 -6z"
+
+test "an outline runs down Euler's column, under its primes" {
+  chart = Chart { layout: :triangle, first: 41, last: 1640 }
+  source = source_of(picture_of(chart, 2, top: 1, min_length: 20))
+  (before, after) = source.cut_text(
+    "M4.25 1.00L4.25 79.00A3.25 3.25 0 0 1 -2.25 79.00L-2.25 1.00A3.25 3.25 0 0 1 4.25 1.00z"
+  )
+  expect after is not none and corners(before, Ink.prime.color).is_empty()
+}

@@ -1,0 +1,65 @@
+// Marks the ranked rays on a picture, each with an outline that leads to a numbered badge.
+import ./font
+import ./geometry { Point, Rect }
+import ./inks { Color }
+import ./pictures { Label, Outline, Patch, Picture }
+import ./ranking { Streak }
+
+const colors: List<Color> = [0xff5c7a, 0x4ade80, 0x5aa9ff, 0xff9f43, 0xd98bff, 0x2dd4bf, 0xc8e64a]
+
+// The color of the ray at this place in the ranking, counting from 0.
+pub fn color_of(place: Size) -> Color { colors[place % colors.size] }
+
+// `cells` is the rectangle around the chart, which badges stay out of.
+pub fn add(edit picture: Picture, cells: Rect, streaks: [Streak], scale: Int) {
+  grid = picture.grid
+  radius = max(0.5 * F64(grid.cell_width), 2.5)
+  thickness = max(0.75 * F64(scale), F64(grid.cell_width) / 16.0)
+  badge_size = scale * (max(font.width("{streaks.size}"), font.digit_height) + 6)
+  var badges = Badges { size: badge_size, keep_out: cells.grown(4 * scale) }
+
+  for place, streak in streaks {
+    ray = streak.ray
+    color = color_of(place)
+    from = grid.place(ray.origin).center()
+    to = grid.place(ray.cell(ray.length - 1)).center()
+    picture.add_outline(Outline { from, to, radius, thickness, color })
+
+    heading = (to - from).normalize() else panic("a ray's ends are different cells")
+    tip = to + heading.scale(radius + thickness)
+    badge = badges.place(tip, heading)
+    picture.add_outline(Outline.line(tip, badge.center(), thickness, color))
+    picture.add_patch(Patch { rect: badge, color })
+    picture.add_label(Label.centered("{place + 1}", badge, scale, pictures.background))
+  }
+}
+
+// `taken` has the tiles of the paper that a badge touches. A tile is a quarter of a badge wide.
+type Badges { size: Int, keep_out: Rect, taken: Set<(Int, Int)> = Set() }
+
+// Takes the first free place along a heading.
+fn Badges.place(edit self, start: Point, heading: Point) -> Rect {
+  tile_size = @size / 4
+  var center = start
+  loop {
+    badge = Rect.square_around(center, @size)
+    tiles = tiles_under(badge, tile_size)
+    if not badge.overlaps(@keep_out) and not tiles.any(tile => @taken.has(tile)) {
+      @taken.extend(tiles)
+      return badge
+    }
+
+    center = center + heading.scale(F64(tile_size))
+  }
+}
+
+fn tiles_under(rect: Rect, tile_size: Int) -> List<(Int, Int)> {
+  var tiles = List<(Int, Int)>()
+  for y in rect.top.floor_div(tile_size)..=rect.bottom().floor_div(tile_size) {
+    for x in rect.left.floor_div(tile_size)..=rect.right().floor_div(tile_size) {
+      tiles.push((x, y))
+    }
+  }
+
+  tiles
+}
