@@ -27,8 +27,9 @@ pub fn add(edit picture: Picture, cells: Rect, streaks: [Streak], scale: Int) {
 
     heading = (to - from).normalize() else panic("a ray's ends are different cells")
     tip = to + heading.scale(radius + thickness)
-    badge = badges.place(tip, heading)
-    picture.add_outline(Outline.line(tip, badge.center(), thickness, color))
+    center = badges.place(tip, heading)
+    badge = Rect.square_around(center, badge_size)
+    picture.add_outline(Outline.line(tip, center, thickness, color))
     picture.add_patch(Patch { rect: badge, color })
     picture.add_label(Label.centered("{place + 1}", badge, scale, pictures.background))
   }
@@ -37,8 +38,8 @@ pub fn add(edit picture: Picture, cells: Rect, streaks: [Streak], scale: Int) {
 // `taken` has the tiles of the paper that a badge touches. A tile is a quarter of a badge wide.
 type Badges { size: Int, keep_out: Rect, taken: Set<(Int, Int)> = Set() }
 
-// Takes the first free place along a heading.
-fn Badges.place(edit self, start: Point, heading: Point) -> Rect {
+// Takes the first free place along a heading, and returns its center.
+fn Badges.place(edit self, start: Point, heading: Point) -> Point {
   tile_size = @size / 4
   var center = start
   loop {
@@ -46,7 +47,7 @@ fn Badges.place(edit self, start: Point, heading: Point) -> Rect {
     tiles = tiles_under(badge, tile_size)
     if not badge.overlaps(@keep_out) and not tiles.any(tile => @taken.has(tile)) {
       @taken.extend(tiles)
-      return badge
+      return center
     }
 
     center = center + heading.scale(F64(tile_size))

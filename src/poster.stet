@@ -17,8 +17,8 @@ const line_height = 14
 const column_gap = 14
 const margin = 20
 
-// A cell size that makes the chart up to 1,200 pixels across, or else one pixel for each number.
-pub fn usual_cell_size(chart: Chart) -> Int { (1200 / chart.cells_across()).clamp(1, 120) }
+// The smallest cells that make the chart 1,000 pixels across, unless it has only a few numbers.
+pub fn usual_cell_size(chart: Chart) -> Int { min(1000.ceil_div(chart.cells_across()), 120) }
 
 pub fn compose(chart: Chart, take inks: List<Ink>, streaks: [Streak], cell_size: Int) -> Picture {
   grid = Grid(chart.layout, cell_size)
