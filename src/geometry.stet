@@ -28,6 +28,14 @@ pub fn Rect.union(self, other: Rect) -> Rect {
   }
 }
 
+// Returns the two as one rectangle, if they share a whole side.
+pub fn Rect.joined_with(self, other: Rect) -> Rect? {
+  both = @union(other)
+  in_a_row = both.height == @height == other.height and both.width == @width + other.width
+  in_a_column = both.width == @width == other.width and both.height == @height + other.height
+  if in_a_row or in_a_column { both } else { none }
+}
+
 pub fn Rect.overlaps(self, other: Rect) -> Bool {
   @left < other.right()
     and other.left < @right()

@@ -8,7 +8,7 @@ import ./inks { Color, Ink }
 import ./pictures { Label, Outline, Picture }
 
 // Viewers slow down or give up on a path that's megabytes long.
-const cells_per_path = 1000
+const shapes_per_path = 1000
 
 pub fn write<E>(picture: Picture, add: fn([u8]) fails E) {
   Rect { left, top, width, height } = picture.frame
@@ -25,25 +25,42 @@ pub fn write<E>(picture: Picture, add: fn([u8]) fails E) {
 }
 
 fn write_cells<E>(picture: Picture, ink: Ink, add: fn([u8]) fails E) {
-  shape = cell_shape(picture.grid)
   var written = 0
-  picture.each_cell(ink, cell => {
-    if written % cells_per_path == 0 { add("<path fill='{hex(ink.color)}' d='") }
-    add("M{cell.left} {cell.top + picture.grid.tip}{shape}")
+  each_shape(picture, ink, shape => {
+    if written % shapes_per_path == 0 { add("<path fill='{hex(ink.color)}' d='") }
+    add(shape)
     written += 1
-    if written % cells_per_path == 0 { add("'/>\n") }
+    if written % shapes_per_path == 0 { add("'/>\n") }
   })
 
-  if written % cells_per_path != 0 { add("'/>\n") }
+  if written % shapes_per_path != 0 { add("'/>\n") }
 }
 
-// The path around a cell, from the top of its left side.
-fn cell_shape(grid: Grid) -> Text {
-  Grid { cell_width, row_height, tip, .. } = grid
-  if tip == 0 { return "h{cell_width}v{row_height}h-{cell_width}z" }
+// Rectangular cells that follow each other in a line make one shape, for a much smaller file.
+fn each_shape<E>(picture: Picture, ink: Ink, visit: fn(Str) fails E) {
+  tip = picture.grid.tip
+  if tip > 0 {
+    return picture.each_cell(ink, cell => visit(hexagon(cell, tip)))
+  }
 
-  half = F64(cell_width) / 2.0
-  "l{half} -{tip} {half} {tip}v{row_height - tip}l-{half} {tip} -{half} -{tip}z"
+  var pending: Rect? = none
+  picture.each_cell(ink, cell => {
+    joined = pending?.joined_with(cell)
+    if joined is none and pending is some(run) { visit(rectangle(run)) }
+    pending = joined else cell
+  })
+
+  if pending is some(run) { visit(rectangle(run)) }
+}
+
+fn rectangle(rect: Rect) -> Text {
+  "M{rect.left} {rect.top}h{rect.width}v{rect.height}h-{rect.width}z"
+}
+
+fn hexagon(rect: Rect, tip: Int) -> Text {
+  half = F64(rect.width) / 2.0
+  upper = "M{rect.left} {rect.top + tip}l{half} -{tip} {half} {tip}"
+  "{upper}v{rect.height - 2 * tip}l-{half} {tip} -{half} -{tip}z"
 }
 
 // The stroke goes along one side, around the far end, and back.

@@ -9,36 +9,43 @@ fn source_of(picture: Picture) -> Text {
   bytes.into_text() else panic("SVG is text")
 }
 
-// Where each cell of this color starts, as "x y".
-fn corners(source: Str, color: Color) -> List<Text> {
-  var found = List<Text>()
+// The corner of each two-pixel cell that's drawn in this color, in order.
+fn corners(source: Str, color: Color) -> List<(Int, Int)> {
+  var found = List<(Int, Int)>()
   for line in source.lines() {
     path = line.strip_prefix("<path fill='{hex(color)}' d='M") else continue
     expect path.ends_with("z'/>")
-    for cell in path.split('M') { found.push(cell.cut('h').0) }
+    for shape in path.split('M') {
+      numbers = shape.replace("h", " ").replace("v", " ").words().filter_map(word => word.to_int())
+      [left, top, width, height] = numbers else panic("not a rectangle")
+      for x in left..left + width by 2 {
+        for y in top..top + height by 2 { found.push((x, y)) }
+      }
+    }
   }
 
-  found
+  found.sorted()
 }
 
-// Up to 1,196, the numbers that aren't prime exactly fill one path.
+// Up to 7,927, the primes exactly fill one path in the square spiral, where 2 and 3 are one shape.
 test "every number is drawn once, in its own cell and color" {
-  chart = Chart { layout: each(Layout.all), first: 1, last: each(1, 1196, 3000) }
+  chart = Chart { layout: each(Layout.all), first: 1, last: each(1, 1196, 3000, 7927, 10_000) }
   picture = picture_of(chart, 2)
-  var primes = List<Text>(), others = List<Text>()
+  var primes = List<(Int, Int)>(), others = List<(Int, Int)>()
   for number in chart.first..=chart.last {
     cell = picture.grid.place(chart.cell_of(number))
     edit group = if by_hand.is_prime(number) { primes } else { others }
-    group.push("{cell.left} {cell.top}")
+    group.push((cell.left, cell.top))
   }
 
   source = source_of(picture)
-  expect corners(source, Ink.prime.color) == primes
-  expect corners(source, Ink.not_prime.color) == others
+  expect corners(source, Ink.prime.color) == primes.sorted()
+  expect corners(source, Ink.not_prime.color) == others.sorted()
   expect Set.of(primes + others).size == chart.count()
 }
 
-expect cell_shape(Grid(:hex, 21)) == "l10.5 -6 10.5 6v12l-10.5 6 -10.5 -6z"
+expect source_of(picture_of(Chart { layout: :hex, first: 1, last: 1 }, 21))
+  .contains("d='M0 6l10.5 -6 10.5 6v12l-10.5 6 -10.5 -6z'")
 
 test "an outline runs down Euler's column, under its primes" {
   chart = Chart { layout: :triangle, first: 41, last: 1640 }
