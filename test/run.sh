@@ -21,5 +21,16 @@ expect_text() {
 expect_exit 0 "$PROGRAM" --count 1000
 expect_text out '168 of 1,000 prime'
 
+# A printed picture is the same as a saved one, and is as long as its header says.
+expect_exit 0 "$PROGRAM" --layout hex --color divisors --out wall.ppm
+expect_exit 0 "$PROGRAM" --layout hex --color divisors --out - --format ppm
+cmp out wall.ppm
+expect_text err '78,498 of 1,000,000 prime'
+set -- $(head -n 3 wall.ppm)
+[ $(wc -c < wall.ppm) -eq $(($(head -n 3 wall.ppm | wc -c) + 3 * $2 * $3)) ]
+
+expect_exit 1 "$PROGRAM" --count 9 --out missing/wall.svg
+expect_text err 'no such file or folder'
+
 expect_exit 0 "$PROGRAM" --help
 expect_text out usage
