@@ -25,6 +25,7 @@ pub fn rank(chart: Chart, primes: Primes, min_length: Int, top: Size) -> List<St
 
 fn measure(ray: Ray, chart: Chart, primes: Primes) -> Streak {
   claim result.ray == ray
+  claim result.primes == ray.numbers(chart).count(number => sieve.is_prime(number))
 
   numbers = ray.numbers(chart)
   found = numbers.count(number => primes.has(number))
