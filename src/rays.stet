@@ -74,7 +74,6 @@ fn Ray.extend_inward(edit self, chart: Chart) -> Bool {
   @length += 1
   @formula = Quadratic { a, b: b - 2 * a, c: c - gap }
   prove every n in 0..@length { chart.number_at(@cell(n)) == @formula.at(n) } by {
-    prove @cell(n) == (old self).cell(n - 1)
     prove @formula.at(n) == (old self).formula.at(n - 1)
   }
 

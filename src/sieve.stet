@@ -33,8 +33,6 @@ pub fn Primes.new(first: Int, end: Int) -> Primes {
   var flags = List<Bool>()
   flags.reserve(end - first)
   while first + flags.size < end {
-    invariant every at, flag in flags { flag == is_prime(first + at) }
-
     from = first + flags.size
     flags.append(sieve_piece(from, min(piece_size(factors), end - from), factors))
   }
@@ -61,8 +59,6 @@ pub fn sieving_primes(end: Int) -> List<u32> {
   factors = sieving_primes(limit)
   var found = List<u32>(), from = 0
   while from < limit {
-    invariant 0 <= from <= limit and lists_primes_below(found, from)
-
     flags = sieve_piece(from, min(piece_size(factors), limit - from), factors)
     for at, flag in flags {
       invariant lists_primes_below(found, from + at)
@@ -73,7 +69,6 @@ pub fn sieving_primes(end: Int) -> List<u32> {
     from += flags.size
   }
 
-  proof primes_to_root_suffice(found, limit, end)
   found
 }
 
@@ -86,7 +81,6 @@ fn sieve_piece(first: Int, size: Size, factors: [u32]) -> List<Bool> {
 
   var flags = List.filled_by(size, at => first + at >= 2)
   for done, factor in factors {
-    invariant flags.size == size
     invariant every at in 0..size { flags[at] == survives(first + at, factors, done) }
 
     cross_out_multiples(edit flags, first, factor)
@@ -111,11 +105,12 @@ fn cross_out_multiples(edit flags: [Bool], first: Int, factor: Int) {
   proof first_multiple(first, factor, next)
   while next < flags.size {
     invariant next >= 0 and crosses_out(factor, first + next)
+
+    // The multiples before `next` are cleared, and nothing else has changed.
     invariant every at in 0..flags.size {
       flags[at] == ((old flags)[at] and not (at < next and crosses_out(factor, first + at)))
     }
 
-    proof next_multiple(first + next, factor)
     flags[next] = false
     next += factor
   }

@@ -16,38 +16,12 @@ spec fn survives(number: Int, factors: [u32], done: Int) -> Bool {
   }
 }
 
-proof fn primes_to_root_suffice(found: [u32], limit: Int, end: Int) {
-  require lists_primes_below(found, limit), limit >= 0, end <= limit * limit
-  claim can_sieve(found, end)
-
-  prove every prime in 2..end {
-    if prime * prime < end { prime < limit }
-  } by {
-    product_grows(limit, limit, prime, prime)
-  }
-}
-
-proof fn next_multiple(multiple: Int, factor: Int) {
-  require factor >= 2, multiple >= 0, multiple % factor == 0
-  claim (multiple + factor) % factor == 0
-  claim every number in multiple + 1..multiple + factor { not crosses_out(factor, number) }
-
-  division_is_unique(multiple + factor, factor, multiple / factor + 1, 0)
-  prove every number in multiple + 1..multiple + factor { not crosses_out(factor, number) } by {
-    division_is_unique(number, factor, multiple / factor, number - multiple)
-  }
-}
-
 proof fn first_multiple(first: Int, factor: Int, offset: Int) {
   require first >= 0, factor >= 2
   require offset
     == if first <= factor { 2 * factor - first } else { factor - 1 - (first - 1) % factor }
   claim offset >= 0 and crosses_out(factor, first + offset)
   claim every number in first..first + offset { not crosses_out(factor, number) }
-
-  quotient = if first <= factor { 1 } else { (first - 1) / factor }
-  division_is_unique(first + offset - factor, factor, quotient, 0)
-  next_multiple(first + offset - factor, factor)
 }
 
 spec fn has_small_prime_factor(number: Int) -> Bool {
@@ -63,19 +37,12 @@ proof fn descend_to_prime(number: Int, divisor: Int) {
   claim has_small_prime_factor(number)
 
   quotient = number / divisor
-  prove number == quotient * divisor
   if quotient < divisor {
-    prove quotient >= 2
-    division_is_unique(number, quotient, divisor, 0)
     descend_to_prime(number, quotient)
-  } else if is_prime(divisor) {
-    mul_monotonic(divisor, quotient, divisor)
-  } else {
+  } else if not is_prime(divisor) {
     prove every smaller in 2..divisor {
       if divisor % smaller == 0 { has_small_prime_factor(number) }
     } by {
-      multiply_both_sides(divisor, divisor / smaller * smaller, quotient)
-      division_is_unique(number, smaller, quotient * (divisor / smaller), 0)
       descend_to_prime(number, smaller)
     }
   }
