@@ -11,3 +11,15 @@
 4. A ray that's shorter than the chosen minimum is never ranked.
 5. No ray is left out of the ranking for a poorer one.
 6. A cell's color tells the truth about its number, and no outline hides a prime.
+
+## Other rules
+- Spirals run counterclockwise from the center. The triangle's rows have 1, 3, 5 and so on numbers, from left to right. The count is kept exactly, so the last ring or row may be partly filled.
+- A ray with no more primes than usual isn't ranked, so there may be fewer than `--top`.
+- Richness is compared to a millionth. In a tie, the ray that starts at the smaller number comes first.
+- In working out the usual count of primes, 0 and 1 add nothing, and 2 adds one.
+- A prime is a twin even if its partner is just outside the range.
+- When colorings are combined, twins win over primes, and primes over divisors. With `twins` alone, the other primes are dim.
+- Counts of divisors are colored in bands that double, up to 129 and over. 0 and 1 have a color of their own.
+- An outline is at least five pixels wide inside. With cells smaller than that, the ray is the line down its middle, and the outline may cover numbers that aren't prime.
+- Hexagonal cells under six pixels wide are drawn as staggered rectangles.
+- A chart over 4,194,304 pixels wide is refused, since its pixels couldn't be addressed.
