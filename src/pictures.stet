@@ -72,12 +72,13 @@ pub fn Picture.add_label(edit self, take label: Label) {
   @labels.push(label)
 }
 
-// Returns the inks to draw before the outlines, and those to draw after. Primes go on top when
-// they're small enough for an outline to hide.
-pub fn Picture.ink_layers(self) -> (List<Ink>, List<Ink>) {
-  is_fine = @outlines.any(outline => 4.0 * outline.thickness > F64(@grid.cell_width))
-  above = Ink.all.filter(ink => is_fine and ink.means_prime)
-  (Ink.all.filter(ink => not above.has(ink)), above)
+// Returns the inks to draw before the outlines, and those to draw after. Primes go on top however
+// large they are, since there's no limit to how many outlines may cross one.
+pub fn ink_layers() -> (List<Ink>, List<Ink>) {
+  claim every ink: Ink { result.0.has(ink) != ink.means_prime }
+  claim every ink: Ink { result.1.has(ink) == ink.means_prime }
+
+  (Ink.all.filter(ink => not ink.means_prime), Ink.all.filter(ink => ink.means_prime))
 }
 
 // Calls `visit` with the rectangle of each cell that has this ink.

@@ -18,7 +18,7 @@ fn paint(picture: Picture) -> Canvas {
   frame = picture.frame
   var canvas = Canvas { frame, bytes: List.filled(3 * frame.width * frame.height, u8(0)) }
   canvas.fill(frame, pictures.background)
-  (below, above) = picture.ink_layers()
+  (below, above) = pictures.ink_layers()
   for ink in below { canvas.paint_cells(picture, ink) }
   for outline in picture.outlines { canvas.paint_outline(outline) }
   for ink in above { canvas.paint_cells(picture, ink) }

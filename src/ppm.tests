@@ -1,5 +1,6 @@
 import ./by_hand
 import ./charts { Chart }
+import ./inks { Coloring }
 import ./layouts { Layout }
 import ./samples { picture_of }
 
@@ -60,7 +61,7 @@ test "nothing is painted off the paper" (
   more: u8,
   size: SmallCell,
   top: u8,
-  coloring: inks.Coloring,
+  coloring: Coloring,
 ) {
   picture = picture_of(Chart { layout, first, last: Int(first) + more }, size, top, coloring)
   expect paint(picture).bytes.size == 3 * picture.frame.width * picture.frame.height
@@ -73,4 +74,52 @@ test "outlines are painted, and hide no prime" {
   cells = picture.grid.bounds(chart)
   expect canvas.count(cells, Ink.prime.color) == 1229
   for outline in picture.outlines { expect canvas.count(cells, outline.color) >= 20 }
+}
+
+// Counts the pixels of primes that change when the rays are marked.
+fn hidden_pixels(chart: Chart, size: Int, top: Size, min_length: Int, coloring: Coloring) -> Int {
+  plain = picture_of(chart, size, 0, coloring)
+  bare = paint(plain)
+  marked = paint(picture_of(chart, size, top, coloring, min_length))
+  cells = plain.grid.bounds(chart)
+  var hidden = 0
+  for y in cells.top..cells.bottom() {
+    for x in cells.left..cells.right() {
+      color = bare.color_at(x, y)
+      is_prime =
+        color == Ink.prime.color or color == Ink.twin.color or color == Ink.lone_prime.color
+      if is_prime and marked.color_at(x, y) != color { hidden += 1 }
+    }
+  }
+
+  hidden
+}
+
+// Outlines once covered 56% of 4957 in the first of these, and 87% of 2 in the second.
+test "crowded outlines hide no part of a prime" {
+  expect hidden_pixels(Chart { layout: :triangle, first: 1, last: 10_000 }, 6, 30, 50, :primes) == 0
+  expect hidden_pixels(Chart { layout: :hex, first: 1, last: 400 }, 6, 100, 3, :primes) == 0
+}
+
+test "no outline or badge hides part of a prime, at any size of cell" {
+  chart = Chart { layout: each(Layout.all), first: 1, last: 60 }
+  expect hidden_pixels(chart, each(1, 2, 3, 5, 6, 7, 12, 25, 60), 9, 3, each(:primes, :twins)) == 0
+}
+
+test "an outline is painted all along its band, except over primes" {
+  chart = Chart { layout: each(Layout.all), first: 1, last: 120 }
+  picture = Picture { ..picture_of(chart, each(1, 6, 25), top: 4), patches: [], labels: [] }
+  bare = paint(Picture { ..picture, outlines: [] })
+  for outline in picture.outlines {
+    marked = paint(Picture { ..picture, outlines: [outline] })
+    around = outline.bounds().grown(2)
+    for y in around.top..around.bottom() {
+      for x in around.left..around.right() {
+        distance = outline.distance_to(vec2(F64(x) + 0.5, F64(y) + 0.5))
+        under = bare.color_at(x, y)
+        shows = outline.radius <= distance <= outline.outer_radius() and under != Ink.prime.color
+        expect marked.color_at(x, y) == if shows { outline.color } else { under }
+      }
+    }
+  }
 }

@@ -15,7 +15,7 @@ pub fn write<E>(picture: Picture, add: fn([u8]) fails E) {
   add("<svg xmlns='http://www.w3.org/2000/svg' width='{width}' height='{height}'")
   add(" viewBox='{left} {top} {width} {height}' font-family='monospace'>\n")
   add(rect_element(picture.frame, pictures.background))
-  (below, above) = picture.ink_layers()
+  (below, above) = pictures.ink_layers()
   for ink in below { write_cells(picture, ink, add) }
   for outline in picture.outlines { add(outline_element(outline)) }
   for ink in above { write_cells(picture, ink, add) }

@@ -55,3 +55,15 @@ test "an outline runs down Euler's column, under its primes" {
   )
   expect after is not none and corners(before, Ink.prime.color).is_empty()
 }
+
+test "primes are drawn after every outline, at any size of cell" {
+  chart = Chart { layout: each(Layout.all), first: 1, last: 400 }
+  coloring = each(inks.Coloring.all)
+  lines = source_of(picture_of(chart, each(1, 5, 6, 7, 25, 120), 30, coloring)).lines()
+  last_outline = lines.find_last_where(line => line.contains("stroke=")) else panic("no outline")
+  prime_inks: [Ink] = if coloring == :twins { [:twin, :lone_prime] } else { [:prime] }
+  for ink in prime_inks {
+    expect lines.find_where(line => line.starts_with("<path fill='{hex(ink.color)}'")) is some(at)
+      and at > last_outline
+  }
+}
