@@ -26,10 +26,24 @@ fn gaps(numbers: [Int]) -> List<Int> {
   List.filled_by(numbers.size - 1, at => numbers[at + 1] - numbers[at])
 }
 
+// These come from NOTES.md and not from the layouts' table, so that a slip there can't hide.
+table n_squared_term(layout: Layout) -> Int {
+  :square   => 4
+  :hex      => 3
+  :triangle => 1
+}
+
 fn is_rising_quadratic(numbers: [Int], layout: Layout) -> Bool {
   numbers.size >= 3
     and numbers[0] < numbers[1]
-    and gaps(gaps(numbers)).all(growth => growth == layout.ring_growth)
+    and gaps(gaps(numbers)).all(growth => growth == 2 * n_squared_term(layout))
+}
+
+test "a line that only fits a quadratic with another n² term isn't a ray" {
+  chart = Chart { layout: :square, first: 1, last: 49 }
+  up_right = Direction { name: "up-right", x: 1, y: 1 }
+  expect numbers_from(chart, chart.cell_of(9), up_right) == [9, 11, 29]  // 8n² - 6n + 9
+  expect not find(chart, 3).any(ray => ray.numbers(chart).has(11) and ray.direction == up_right)
 }
 
 // Tries every direction from every cell, and keeps the rays that aren't the tail of a longer one.
