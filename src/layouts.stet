@@ -76,6 +76,7 @@ pub fn Layout.ring_start(self, ring: Int) -> Int {
 pub fn Layout.cell_of(self, index: Int) -> Cell {
   require index >= 0
   claim @index_at(result) == index
+  claim @exact_index(result.x, result.y) == index
 
   ring = @ring_of(index)
   match self {
@@ -87,6 +88,8 @@ pub fn Layout.cell_of(self, index: Int) -> Cell {
 
 // Returns none for a cell that's beside or above the triangle. The spirals reach every cell.
 pub fn Layout.index_at(self, cell: Cell) -> Int? {
+  claim result == @exact_index(cell.x, cell.y)
+
   Cell { x, y } = cell
   ring = @ring_at(cell)
   match self {
@@ -96,9 +99,64 @@ pub fn Layout.index_at(self, cell: Cell) -> Int? {
   }
 }
 
+// How many steps a cell is from the first one.
+pub spec fn Layout.exact_ring(self, x: Int, y: Int) -> Int {
+  match self {
+    :square => max(x.abs(), y.abs())
+    :hex => (x.abs() + y.abs() + (x + y).abs()) / 2
+    :triangle => -y
+  }
+}
+
+// A cell's index, however far out it is. Each ring ends on a corner, and this counts back from
+// there.
+pub spec fn Layout.exact_index(self, x: Int, y: Int) -> Int? {
+  ring = @exact_ring(x, y)
+  if self == :triangle and x.abs() > ring { return none }
+  @ring_end(ring) - @steps_left(ring, x, y)
+}
+
+// The last index in a ring.
+pub spec fn Layout.ring_end(self, ring: Int) -> Int {
+  match self {
+    :square => 4 * ring * (ring + 1)
+    :hex => 3 * ring * (ring + 1)
+    :triangle => ring * (ring + 2)
+  }
+}
+
+spec fn Layout.steps_left(self, ring: Int, x: Int, y: Int) -> Int {
+  match self {
+    :square if y == -ring or x == -ring => 2 * ring - x + y
+    :square => 6 * ring + x - y
+    :hex if x == ring => -y
+    :hex if y == -ring or x + y == -ring => 2 * ring - x
+    :hex if x == -ring => 3 * ring + y
+    :hex => 5 * ring + x
+    :triangle => ring - x
+  }
+}
+
 // With the claim on `cell_of`, this says that every index has exactly one cell.
 pub proof fn no_index_has_two_cells(layout: Layout, one: Cell, other: Cell) {
-  claim if layout.index_at(one) is some(index) and layout.index_at(other) == index { one == other }
+  claim if layout.exact_index(one.x, one.y) is some(index)
+      and layout.exact_index(other.x, other.y) == index {
+    one == other
+  }
+
+  index_is_in_its_ring(layout, one.x, one.y)
+  index_is_in_its_ring(layout, other.x, other.y)
+  prove if layout.exact_index(one.x, one.y) is some(index)
+      and layout.exact_index(other.x, other.y) == index {
+    layout.exact_ring(one.x, one.y) == layout.exact_ring(other.x, other.y)
+  }
+}
+
+pub proof fn index_is_in_its_ring(layout: Layout, x: Int, y: Int) {
+  claim if layout.exact_index(x, y) is some(index) {
+    ring = layout.exact_ring(x, y)
+    0 <= ring <= index <= layout.ring_end(ring) and (ring == 0 or index > layout.ring_end(ring - 1))
+  }
 }
 
 fn Layout.ring_at(self, cell: Cell) -> Int {
