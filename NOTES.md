@@ -15,7 +15,7 @@
 ## Other rules
 - Spirals run counterclockwise from the center. The triangle's rows have 1, 3, 5 and so on numbers, from left to right. The count is kept exactly, so the last ring or row may be partly filled.
 - A ray with no more primes than usual isn't ranked, so there may be fewer than `--top`.
-- Richness is compared to a millionth. In a tie, the ray that starts at the smaller number comes first.
+- Richness is compared to a millionth. In a tie, the ray that starts at the smaller number comes first, and of two that start together, the one that ends at the smaller number.
 - In working out the usual count of primes, 0 and 1 add nothing, and 2 adds one.
 - A prime is a twin even if its partner is just outside the range.
 - When colorings are combined, twins win over primes, and primes over divisors. With `twins` alone, the other primes are dim.

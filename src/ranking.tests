@@ -1,5 +1,6 @@
 import ./by_hand
 import ./layouts { Layout }
+import ./on_paper { Line }
 
 fn ranking_of(chart: Chart, min_length: Int, top: Size) -> List<Streak> {
   rank(chart, Primes(chart.first, chart.last + 1), min_length, top)
@@ -24,8 +25,7 @@ test "a range with no primes has no streaks" {
 }
 
 fn richness_by_hand(numbers: [Int]) -> F64 {
-  usual = numbers.filter(number => number >= 2).sum(number => min(1.0, 1.0 / F64(number).ln()))
-  F64(numbers.count(number => by_hand.is_prime(number))) / usual
+  F64(numbers.count(number => by_hand.is_prime(number))) / on_paper.usual_primes(numbers)
 }
 
 test "the ranking has the richest rays, with their true counts of primes" (
@@ -43,4 +43,63 @@ test "the ranking has the richest rays, with their true counts of primes" (
     expect (F64(streak.richness) / F64(usual_richness) - best[place]).abs() < 0.000001
     expect streak.primes == streak.ray.numbers(chart).count(number => by_hand.is_prime(number))
   }
+}
+
+fn lines_of(chart: Chart, min_length: Int, top: Size) -> List<Line> {
+  ranking_of(chart, min_length, top).map(streak => Line {
+    direction: streak.ray.direction.name,
+    numbers: streak.ray.numbers(chart),
+    primes: streak.primes,
+    richness: streak.richness,
+  })
+}
+
+// More places than any of these charts has rays.
+const every_place = 1_000_000
+
+test "the ranking is the one on paper, wherever the last ring stops" {
+  layout = each(Layout.all)
+  first = each(0, 1, 41)
+  for last in first..first + 300 {
+    chart = Chart { layout, first, last }
+    expect lines_of(chart, 3, every_place) == on_paper.ranking(chart, 3)
+  }
+}
+
+test "the ranking is the one on paper, for any range and options" (
+  layout: Layout,
+  first: u16,
+  more: u16,
+  longer: u8,
+  top: u8,
+) {
+  chart = Chart { layout, first, last: Int(first) + more / 8 }
+  min_length = 3 + longer / 8
+  expect lines_of(chart, min_length, top) == on_paper.ranking(chart, min_length).first_items(top)
+}
+
+test "the ranking of a million numbers is the one on paper" {
+  set_time_limit(120s)
+  chart = Chart { layout: each(Layout.all), first: 1, last: 1_000_000 }
+  expected = on_paper.ranking(chart, 3)
+  expect expected.size > 1000 and lines_of(chart, 3, every_place) == expected
+}
+
+// Numbers this large have almost the same logarithm, so rays tie if their shares of primes do.
+test "in a tie, the ray that starts at the smaller number wins, and then the one that ends at it" {
+  chart = Chart { layout: each(Layout.all), first: 10_000_000_000, last: 10_000_000_900 }
+  lines = lines_of(chart, 3, every_place)
+  var ties = 0, same_starts = 0
+  for place in 1..lines.size {
+    (winner, loser) = (lines[place - 1].numbers, lines[place].numbers)
+    if lines[place - 1].richness != lines[place].richness { continue }
+
+    ties += 1
+    if winner[0] == loser[0] { same_starts += 1 }
+    expect (winner[0], winner[winner.size - 1]) < (loser[0], loser[loser.size - 1])
+    expect lines_of(chart, 3, place) == lines[..place]
+  }
+
+  expect ties > same_starts > 0
+  expect lines == on_paper.ranking(chart, 3)
 }

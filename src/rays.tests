@@ -1,5 +1,6 @@
 import ./by_hand
 import ./layouts { Layout }
+import ./on_paper { n_squared_term }
 
 fn formulas(chart: Chart, min_length: Int) -> List<Text> {
   find(chart, min_length).map(ray => "{ray.direction.name}: {ray.formula.text()}").sorted()
@@ -24,13 +25,6 @@ fn numbers_from(chart: Chart, origin: Cell, direction: Direction) -> List<Int> {
 
 fn gaps(numbers: [Int]) -> List<Int> {
   List.filled_by(numbers.size - 1, at => numbers[at + 1] - numbers[at])
-}
-
-// These come from NOTES.md and not from the layouts' table, so that a slip there can't hide.
-table n_squared_term(layout: Layout) -> Int {
-  :square   => 4
-  :hex      => 3
-  :triangle => 1
 }
 
 fn is_rising_quadratic(numbers: [Int], layout: Layout) -> Bool {
