@@ -1,5 +1,6 @@
 import ./by_hand
 import ./charts { Chart }
+import ./color_check { each_sample, expect_true_colors }
 import ./inks { Coloring }
 import ./layouts { Layout }
 import ./samples { picture_of }
@@ -122,4 +123,19 @@ test "an outline is painted all along its band, except over primes" {
       }
     }
   }
+}
+
+// Writes the file, and reads its pixels back.
+fn read_back(picture: Picture) -> Canvas {
+  var file = List<u8>()
+  write(picture, piece => file.extend(piece))
+  header = "P6\n{picture.frame.width} {picture.frame.height}\n255\n"
+  pixels = file.strip_prefix(header) else panic("the header is wrong")
+  Canvas { frame: picture.frame, bytes: pixels }
+}
+
+test "each cell has the color that the key gives for its number" {
+  sample = each_sample()
+  canvas = read_back(sample.picture)
+  expect_true_colors(sample, (x, y) => canvas.color_at(x, y))
 }

@@ -1,5 +1,6 @@
 import ./by_hand
 import ./charts { Chart }
+import ./color_check { each_sample, expect_true_colors }
 import ./layouts { Layout }
 import ./samples { picture_of }
 
@@ -66,4 +67,84 @@ test "primes are drawn after every outline, at any size of cell" {
     expect lines.find_where(line => line.starts_with("<path fill='{hex(ink.color)}'")) is some(at)
       and at > last_outline
   }
+}
+
+// A filled shape, with its corners in clockwise order.
+data Shape { corners: List<Point>, color: Color }
+
+fn attribute(element: Str, name: Str) -> Str {
+  (_, some(rest)) = element.cut_text(" {name}='") else panic("no such attribute")
+  rest.cut('\'').0
+}
+
+fn number_in(word: Str) -> F64 { word.to_float() else panic("not a number") }
+
+// Follows one closed part of a path, from just after its M.
+fn corners_of(path: Str) -> List<Point> {
+  var corners = List<Point>(), at = vec2(0.0, 0.0)
+  for step in "l{path}".replace("h", ";h").replace("v", ";v").replace("l", ";l")[1..].split(';') {
+    numbers = step[1..].trim_suffix("z").words().map(word => number_in(word))
+    for move in numbers.chunks(if step[0] == 'l' { 2 } else { 1 }) {
+      at = at + match step[0] {
+        'h' => vec2(move[0], 0.0)
+        'v' => vec2(0.0, move[0])
+        else => vec2(move[0], move[1])
+      }
+
+      corners.push(at)
+    }
+  }
+
+  corners
+}
+
+// Returns the shapes of the cells, and the plain rectangles, each in the order that they're drawn.
+fn shapes_in(source: Str) -> (List<Shape>, List<Shape>) {
+  var cells = List<Shape>(), rects = List<Shape>()
+  for line in source.lines() {
+    if not line.starts_with("<rect") and not line.starts_with("<path fill='#") { continue }
+
+    color = u32(attribute(line, "fill")[1..].parse_digits(16) else panic("not a color"))
+    if line.starts_with("<rect") {
+      [x, y, width, height] = ["x", "y", "width", "height"].map(name => copy attribute(line, name))
+        else panic("there are four")
+      rects.push(Shape { corners: corners_of("{x} {y}h{width}v{height}h-{width}z"), color })
+    } else {
+      for path in attribute(line, "d")[1..].split('M') {
+        cells.push(Shape { corners: corners_of(path), color })
+      }
+    }
+  }
+
+  (cells, rects)
+}
+
+fn Shape.side(self, at: Int) -> Point { @corners[(at + 1) % @corners.size] - @corners[at] }
+
+fn cross(one: Point, other: Point) -> F64 { one.x * other.y - one.y * other.x }
+
+fn Shape.covers(self, point: Point) -> Bool {
+  for at, corner in @corners {
+    if cross(@side(at), point - corner) <= 0.0 { return false }
+  }
+
+  true
+}
+
+fn Shape.area(self) -> F64 {
+  List.filled_by(@corners.size, at => cross(@corners[at], @side(at))).sum() / 2.0
+}
+
+test "each cell has the color that the key gives for its number, and nothing else is drawn there" {
+  sample = each_sample()
+  (cells, rects) = shapes_in(source_of(sample.picture))
+  shapes = cells + rects[1..]  // The first rectangle is the paper.
+  expect_true_colors(sample, (x, y) => {
+    covering = shapes.filter(shape => shape.covers(vec2(F64(x) + 0.5, F64(y) + 0.5)))
+    expect covering.size == 1
+    covering[0].color
+  })
+
+  Picture { chart, grid, .. } = sample.picture
+  expect cells.sum(shape => shape.area()) == F64(chart.count() * grid.cell_width * grid.row_height)
 }
