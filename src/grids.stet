@@ -37,11 +37,23 @@ pub fn Grid.bounds(self, chart: Chart) -> Rect {
   bounds
 }
 
-// How many pixels at each end of a line of a cell's rectangle belong to its neighbors. The top tip
-// is the complement of the bottom one, so that rows meet with no gaps.
-pub fn Grid.inset(self, line: Int) -> Int {
-  if line < @tip { return @cell_width / 2 - @taper(line) }
-  if line >= @row_height { @taper(line - @row_height) } else { 0 }
+// How far a hexagon's two points are from its left side. They have to meet the seams of the next
+// rows, and if the width is odd, rows are staggered by just under and just over half of it in turn.
+pub fn Grid.apex(self, cell: Rect) -> Int {
+  is_even_row = cell.top % (2 * @row_height) == 0
+  if is_even_row { @cell_width / 2 } else { @cell_width - @cell_width / 2 }
+}
+
+// Returns where a cell begins and ends on one line of its rectangle. The top tip is the complement
+// of the bottom one, so that rows meet with no gaps.
+pub fn Grid.span(self, cell: Rect, line: Int) -> (Int, Int) {
+  if line < @tip {
+    middle = cell.left + @apex(cell)
+    return (middle - @taper(line), middle + @taper(line))
+  }
+
+  inset = if line >= @row_height { @taper(line - @row_height) } else { 0 }
+  (cell.left + inset, cell.right() - inset)
 }
 
 fn Grid.taper(self, depth: Int) -> Int { (2 * depth + 1) * @cell_width / (4 * @tip) }

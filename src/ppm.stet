@@ -30,8 +30,8 @@ fn paint(picture: Picture) -> Canvas {
 fn Canvas.paint_cells(edit self, picture: Picture, ink: Ink) {
   picture.each_cell(ink, cell => {
     for line in 0..cell.height {
-      inset = picture.grid.inset(line)
-      for x in cell.left + inset..cell.right() - inset { @set(x, cell.top + line, ink.color) }
+      (left, right) = picture.grid.span(cell, line)
+      for x in left..right { @set(x, cell.top + line, ink.color) }
     }
   })
 }

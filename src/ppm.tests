@@ -42,6 +42,18 @@ test "hexagons of any size meet with no gaps" {
   expect paint(picture).count(middle, pictures.background) == 0
 }
 
+test "a hexagon keeps all its pixels, whether it's painted before or after its neighbors" {
+  size = each(1..24)
+  picture = Picture { ..picture_of(Chart { layout: :hex, first: 1, last: 19 }, size), labels: [] }
+  (ink, others) = each((Ink.prime, Ink.not_prime), (Ink.not_prime, Ink.prime))
+  for index in 0..7 {
+    inks = List.filled_by(19, at => if at == index { ink } else { others })
+    painted = paint(Picture { ..picture, inks })
+    expect painted.count(picture.grid.bounds(picture.chart), ink.color)
+      == size * picture.grid.row_height
+  }
+}
+
 test "the font can write every name that may be on a chart" {
   var names = Ink.all.map(ink => copy ink.meaning)
   for layout in Layout.all {

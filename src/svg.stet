@@ -38,9 +38,8 @@ fn write_cells<E>(picture: Picture, ink: Ink, add: fn([u8]) fails E) {
 
 // Rectangular cells that follow each other in a line make one shape, for a much smaller file.
 fn each_shape<E>(picture: Picture, ink: Ink, visit: fn(Str) fails E) {
-  tip = picture.grid.tip
-  if tip > 0 {
-    return picture.each_cell(ink, cell => visit(hexagon(cell, tip)))
+  if picture.grid.tip > 0 {
+    return picture.each_cell(ink, cell => visit(hexagon(cell, picture.grid)))
   }
 
   var pending: Rect? = none
@@ -57,10 +56,12 @@ fn rectangle(rect: Rect) -> Text {
   "M{rect.left} {rect.top}h{rect.width}v{rect.height}h-{rect.width}z"
 }
 
-fn hexagon(rect: Rect, tip: Int) -> Text {
-  half = F64(rect.width) / 2.0
-  upper = "M{rect.left} {rect.top + tip}l{half} -{tip} {half} {tip}"
-  "{upper}v{rect.height - 2 * tip}l-{half} {tip} -{half} -{tip}z"
+fn hexagon(rect: Rect, grid: Grid) -> Text {
+  tip = grid.tip
+  left = grid.apex(rect)
+  right = rect.width - left
+  upper = "M{rect.left} {rect.top + tip}l{left} -{tip} {right} {tip}"
+  "{upper}v{rect.height - 2 * tip}l-{right} {tip} -{left} -{tip}z"
 }
 
 // The stroke goes along one side, around the far end, and back.

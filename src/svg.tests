@@ -46,7 +46,7 @@ test "every number is drawn once, in its own cell and color" {
 }
 
 expect source_of(picture_of(Chart { layout: :hex, first: 1, last: 1 }, 21))
-  .contains("d='M0 6l10.5 -6 10.5 6v12l-10.5 6 -10.5 -6z'")
+  .contains("d='M0 6l10 -6 11 6v12l-11 6 -10 -6z'")
 
 test "an outline runs down Euler's column, under its primes" {
   chart = Chart { layout: :triangle, first: 41, last: 1640 }
@@ -147,4 +147,20 @@ test "each cell has the color that the key gives for its number, and nothing els
 
   Picture { chart, grid, .. } = sample.picture
   expect cells.sum(shape => shape.area()) == F64(chart.count() * grid.cell_width * grid.row_height)
+}
+
+test "hexagons of any size meet three to a corner, with no gaps or overlaps" {
+  chart = Chart { layout: :hex, first: 1, last: 91 }
+  picture = picture_of(chart, each(6..30))
+  (hexagons, _) = shapes_in(source_of(picture))
+  expect hexagons.size == 91 and hexagons.all(hexagon => hexagon.corners.size == 6)
+
+  // The numbers above 61 are on the edge.
+  for number in 1..=61 {
+    center = picture.grid.place(chart.cell_of(number)).center()
+    hexagon = hexagons.first_where(shape => shape.covers(center)) else panic("a cell is missing")
+    for corner in hexagon.corners {
+      expect hexagons.count(other => other.corners.has(corner)) == 3
+    }
+  }
 }
