@@ -1,4 +1,6 @@
 // Where cells go in a picture, and what shape they are.
+part proofs/grids
+
 import ./charts { Chart }
 import ./geometry { Rect }
 import ./layouts { Cell, Layout }
@@ -9,7 +11,14 @@ const smallest_hexagon = 6
 // A hexagon's top and bottom reach `tip` pixels in between the cells of the next row.
 pub data Grid { cell_width: Int, row_height: Int, tip: Int, leans: Bool }
 
+pub spec fn Grid.is_sound(self) -> Bool {
+  @cell_width >= 1 and 0 <= @tip < @row_height and (@leans or @tip == 0)
+}
+
 pub fn Grid.new(layout: Layout, cell_width: Int) -> Grid {
+  require cell_width >= 1
+  claim result.is_sound()
+
   if layout != :hex {
     return Grid { cell_width, row_height: cell_width, tip: 0, leans: false }
   }
@@ -57,6 +66,27 @@ pub fn Grid.span(self, cell: Rect, line: Int) -> (Int, Int) {
 }
 
 fn Grid.taper(self, depth: Int) -> Int { (2 * depth + 1) * @cell_width / (4 * @tip) }
+
+// The pixels that `place` and `span` give a cell on one line of the picture.
+pub fn Grid.span_at(self, cell: Cell, y: Int) -> (Int, Int)? {
+  rect = @place(cell)
+  if rect.top <= y < rect.bottom() { @span(rect, y - rect.top) } else { none }
+}
+
+pub spec fn Grid.covers(self, cell: Cell, x: Int, y: Int) -> Bool {
+  @span_at(cell, y) is some((left, right)) and left <= x < right
+}
+
+pub proof fn no_pixel_is_in_two_cells(grid: Grid, one: Cell, other: Cell, x: Int, y: Int) {
+  require grid.is_sound(), grid.covers(one, x, y), grid.covers(other, x, y)
+  claim one == other
+
+  if one.y >= other.y {
+    cells_are_apart(grid, one, other, x, y)
+  } else {
+    cells_are_apart(grid, other, one, x, y)
+  }
+}
 
 expect Grid(:square, 10).bounds(Chart { layout: :square, first: 1, last: 16 })
   == Rect { left: -10, top: -20, width: 40, height: 40 }
