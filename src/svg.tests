@@ -1,7 +1,9 @@
 import ./by_hand
 import ./charts { Chart }
 import ./color_check { each_sample, expect_true_colors }
+import ./geometry { pixel_of }
 import ./layouts { Layout }
+import ./on_paper
 import ./samples { picture_of }
 
 fn source_of(picture: Picture) -> Text {
@@ -163,4 +165,72 @@ test "hexagons of any size meet three to a corner, with no gaps or overlaps" {
       expect hexagons.count(other => other.corners.has(corner)) == 3
     }
   }
+}
+
+data Writing { text: Text, center: Point, color: Text }
+
+fn writings_in(source: Str) -> List<Writing> {
+  source.lines().filter(line => line.starts_with("<text")).map(line => {
+    (_, some(text)) = line.trim_suffix("</text>").cut('>') else panic("no text")
+    x = number_in(attribute(line, "x")) + number_in(attribute(line, "textLength")) / 2.0
+    y = number_in(attribute(line, "y")) - number_in(attribute(line, "font-size")) * 7.0 / 18.0
+    Writing { text, center: vec2(x, y), color: attribute(line, "fill") }
+  })
+}
+
+// The middle of each end of a stroked band.
+data Stroke { from: Point, to: Point, color: Text }
+
+fn strokes_in(source: Str) -> List<Stroke> {
+  source.lines().filter(line => line.starts_with("<path fill='none'")).map(line => {
+    words = attribute(line, "d").trim_chars(ascii_set("Mz")).split_in(ascii_set("LA ")).list()
+    corners = [0, 2, 9, 11].map(at => vec2(number_in(words[at]), number_in(words[at + 1])))
+    Stroke {
+      from: (corners[0] + corners[3]).scale(0.5),
+      to: (corners[1] + corners[2]).scale(0.5),
+      color: attribute(line, "stroke"),
+    }
+  })
+}
+
+// Text is centered to a whole pixel.
+fn is_near(one: Point, other: Point) -> Bool { (one - other).length() < 1.0 }
+
+test "the numbers are written where winding them on paper puts them" {
+  chart = Chart { layout: each(Layout.all), first: 41, last: 400 }
+  writings = writings_in(source_of(picture_of(chart, 60)))
+  (across, down) = if chart.layout == :hex { (30, 52) } else { (60, 60) }
+  for (x, y), number in on_paper.wind(chart) {
+    writing = writings[number - chart.first]
+    expect writing.text == "{number}"
+    expect is_near(writing.center - writings[0].center, vec2(F64(x * across), F64(-y * down)))
+  }
+}
+
+test "each formula's numbers run in the direction that's printed, inside the outline with its badge" {
+  (layout, direction_count) = each((Layout.square, 8), (Layout.hex, 6), (Layout.triangle, 3))
+  source = source_of(picture_of(Chart { layout, first: 0, last: 599 }, 60, top: 1000))
+  writings = writings_in(source)
+  headings = writings.find_where(writing => writing.text == "#") else panic("no ranking")
+  strokes = strokes_in(source)
+  var directions = Set<Text>()
+  for at, row in writings[headings + 6..].chunks(6).list() {
+    [place, formula, range, direction, _, _] = row else panic("a row has six columns")
+    last_n = range.text.trim_prefix("0 to ").to_int() else panic("not a range")
+    centers = List.filled_by(last_n + 1, n => writings[by_hand.evaluate(formula.text, n)].center)
+    step = (centers[last_n] - centers[0]).scale(1.0 / F64(last_n))
+    expect step.length() < 90.0
+    for n, center in centers { expect is_near(center, centers[0] + step.scale(F64(n))) }
+    expect direction.text == on_paper.direction_name(pixel_of(step.x + 0.5), pixel_of(0.5 - step.y))
+    directions.add(direction.text)
+
+    // Each ray has an outline, and then a line that leads on to its badge.
+    (outline, leader, badge) = (strokes[2 * at], strokes[2 * at + 1], writings[600 + at])
+    expect is_near(outline.from, centers[0]) and is_near(outline.to, centers[last_n])
+    expect (leader.from - outline.to).length() < 40.0 and (leader.to - badge.center).length() < 2.0
+    expect badge.text == place.text == "{at + 1}"
+    expect outline.color == leader.color == formula.color
+  }
+
+  expect directions.size == direction_count
 }
