@@ -1,5 +1,6 @@
 // These tests run the real main on a simulated machine.
 import server/scenarios { CommandResult, read_file_bytes, run_command }
+import ./samples
 
 fn with_tool(scene: fn()) { scenarios.run(main, autostart: false, scene) }
 
@@ -71,5 +72,21 @@ test "when the picture is printed, the ranking goes to standard error" with scen
     printed = run_command("{euler} --out -")
     expect printed.stdout.starts_with("<svg") and printed.stdout.ends_with("</svg>\n")
     expect (printed.exit_code, printed.stderr) == (0, euler_report)
+  })
+}
+
+test "every option reaches the picture that's saved" with scenarios {
+  chart = Chart { layout: :hex, first: 5, last: 104 }
+  chosen = inks.choose(chart, inks.primes_around(chart), [:twins, :divisors])
+  picture = poster.compose(chart, chosen, samples.streaks_of(chart, 7, 5), 7)
+  var as_svg = List<u8>(), as_ppm = List<u8>()
+  svg.write(picture, piece => as_svg.extend(piece))
+  ppm.write(picture, piece => as_ppm.extend(piece))
+  with_tool(() => {
+    options = "-s 5 -n 100 -l hex -c twins -c divisors -t 7 -m 5 --cell-size 7"
+    for (name, expected) in [("wall.svg", as_svg), ("wall.ppm", as_ppm)] {
+      expect run_command("{options} -o {name}").exit_code == 0
+      expect read_file_bytes(name) == expected
+    }
   })
 }
