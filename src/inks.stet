@@ -43,6 +43,7 @@ pub fn primes_around(chart: Chart) -> Primes { Primes(max(chart.first - 2, 0), c
 pub fn choose(chart: Chart, primes: Primes, colorings: [Coloring]) -> List<Ink> {
   claim result.size == chart.count()
   claim every at, ink in result { is_truthful(ink, chart.first + at, colorings.has(:twins)) }
+  claim colorings.has(:divisors) or every ink in result { ink.means_prime or ink == :not_prime }
 
   shows_twins = colorings.has(:twins)
   lone: Ink = if shows_twins and colorings.all(coloring => coloring == :twins) {
@@ -59,7 +60,9 @@ pub fn choose(chart: Chart, primes: Primes, colorings: [Coloring]) -> List<Ink> 
 
 pub spec fn is_truthful(ink: Ink, number: Int, shows_twins: Bool) -> Bool {
   is_twin = is_prime(number) and (is_prime(number - 2) or is_prime(number + 2))
-  ink.means_prime == is_prime(number) and (ink == :twin) == (shows_twins and is_twin)
+  ink.means_prime == is_prime(number)
+    and (ink == :twin) == (shows_twins and is_twin)
+    and not (ink == :lone_prime and is_twin)
 }
 
 fn prime_ink(number: Int, primes: Primes, shows_twins: Bool, lone: Ink) -> Ink {
