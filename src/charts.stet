@@ -22,13 +22,11 @@ pub fn Chart.rim(self) -> List<Cell> {
 
   from = @layout.ring_start(max(@outer_ring() - 1, 0))
   cells = List.filled_by(@count() - from, at => @layout.cell_of(from + at))
-  prove every at, cell in cells { @layout.exact_index(cell.x, cell.y) == from + at }
   prove every cell: Cell {
     if @is_on_rim(cell.x, cell.y) { cells.has(cell) }
   } by {
     layouts.index_is_in_its_ring(@layout, cell.x, cell.y)
     spec index = @layout.exact_index(cell.x, cell.y) else 0
-    prove @outer_ring() <= @layout.exact_ring(cell.x, cell.y) + 1
     prove from <= index < @count()
     layouts.no_index_has_two_cells(@layout, cell, cells[index - from])
   }

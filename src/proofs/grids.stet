@@ -21,21 +21,12 @@ proof fn cells_are_apart(grid: Grid, upper: Cell, lower: Cell, x: Int, y: Int) {
     spec reach = grid.taper(depth)
     spec seam = low.left + grid.apex(low)
     row_parity(-lower.y, grid.row_height)
-    prove (low.top % (2 * grid.row_height) == 0) == (lower.y % 2 == 0)
-    stagger(lower.y, width)
     prove seam == high.left + (lower.x - upper.x) * width
     prove seam - reach <= x < seam + reach
-    prove high.left + reach <= x < high.left + width - reach
   }
 }
 
 proof fn row_parity(row: Int, height: Int) {
   require height >= 1
   claim (row * height % (2 * height) == 0) == (row % 2 == 0)
-}
-
-proof fn stagger(row: Int, width: Int) {
-  require width >= 1
-  claim ((row + 1) * width).floor_div(2) - (row * width).floor_div(2)
-    == if row % 2 == 0 { width / 2 } else { width - width / 2 }
 }

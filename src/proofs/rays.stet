@@ -23,28 +23,17 @@ proof fn rays_end_on_the_rim(chart: Chart, ray: Ray, rim: [Cell]) {
   spec x = ray.origin.x + (ray.length - 1) * ray.direction.x
   spec y = ray.origin.y + (ray.length - 1) * ray.direction.y
   spec (dx, dy) = (ray.direction.x, ray.direction.y)
-  prove chart.exact_number(x, y) == ray.formula.at(ray.length - 1) by {
-    prove ray.exact_number(chart, ray.length - 1) == ray.formula.at(ray.length - 1)
-  }
 
-  prove chart.exact_number(x + dx, y + dy) is none
   if layout == :triangle { triangle_rays_go_down(chart, ray) }
   layouts.index_is_in_its_ring(layout, x, y)
-  layouts.index_is_in_its_ring(layout, x + dx, y + dy)
   prove layout.exact_ring(x + dx, y + dy) <= layout.exact_ring(x, y) + 1
-  prove layout.exact_index(x + dx, y + dy) is not none
   prove chart.is_on_rim(x, y)
-  prove rim.has(Cell { x, y })
 }
 
 // So none of them leaves by a sloping side. Along a row, the gaps don't grow.
 proof fn triangle_rays_go_down(chart: Chart, ray: Ray) {
   require chart.layout == :triangle, is_ray(chart, ray, shortest_ray)
   claim ray.direction.y == -1
-
-  prove ray.exact_number(chart, 0) == ray.formula.at(0)
-  prove ray.exact_number(chart, 1) == ray.formula.at(1)
-  prove ray.exact_number(chart, 2) == ray.formula.at(2)
 }
 
 proof fn one_ray_per_end(chart: Chart, ray: Ray, end: Cell) {
@@ -76,8 +65,6 @@ proof fn none_is_longer(chart: Chart, one: Ray, other: Ray, end: Cell) {
   prove one.formula.at(0) == other.formula.at(extra)
   prove one.formula.at(1) == other.formula.at(extra + 1)
   prove one.formula.at(-1) == other.formula.at(extra - 1)
-  prove one.exact_number(chart, -1) == other.exact_number(chart, extra - 1)
-  prove extra == 0
 }
 
 spec fn rises_to_the_edge(chart: Chart, end: Cell, direction: Direction) -> Bool {
@@ -95,6 +82,5 @@ proof fn every_ray_rises_to_the_edge(chart: Chart, end: Cell, direction: Directi
   } by {
     prove ray.exact_number(chart, ray.length - 2) == ray.formula.at(ray.length - 2)
     prove ray.exact_number(chart, ray.length - 1) == ray.formula.at(ray.length - 1)
-    prove ray.formula.at(ray.length - 2) < ray.formula.at(ray.length - 1)
   }
 }
