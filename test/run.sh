@@ -29,6 +29,10 @@ expect_text err '78,498 of 1,000,000 prime'
 set -- $(head -n 3 wall.ppm)
 [ $(wc -c < wall.ppm) -eq $(($(head -n 3 wall.ppm | wc -c) + 3 * $2 * $3)) ]
 
+# /dev/stdout is another name for `-`.
+expect_exit 0 "$PROGRAM" --count 9 --out /dev/stdout
+[ "$(tail -n 1 out)" = '</svg>' ] || { echo "the picture ends with: $(tail -n 1 out)"; exit 1; }
+
 expect_exit 1 "$PROGRAM" --count 9 --out missing/wall.svg
 expect_text err 'no such file or folder'
 
