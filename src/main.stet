@@ -50,6 +50,12 @@ fn format_named(file_name: Str) -> Format {
   if file_name.lower_ascii().ends_with(".ppm") { :ppm } else { :svg }
 }
 
+// Standard output has many names, such as /dev/fd/1 and the file that it's redirected to.
+fn is_standard_output(out: cli.FileOrDash) -> Bool {
+  path = out.path() else return true
+  io.is_same_file(path, "/dev/stdout")
+}
+
 fn run(options: Options, chart: Chart, cell_size: Int) {
   primes = inks.primes_around(chart)
   min_length = options.min_length else max(chart.outer_ring().ceil_div(2), rays.shortest_ray)
@@ -57,6 +63,7 @@ fn run(options: Options, chart: Chart, cell_size: Int) {
   words = report.text(chart, primes, min_length, streaks)
 
   if options.out is some(out) {
+    is_printed = is_standard_output(out)  // This comes first, since a save replaces the file.
     picture =
       poster.compose(chart, inks.choose(chart, primes, options.colorings), streaks, cell_size)
     io.save_or_print(out.path(), add => match options.format else format_named(out.text()) {
@@ -65,7 +72,7 @@ fn run(options: Options, chart: Chart, cell_size: Int) {
     })
 
     // The ranking mustn't end up inside a picture that's printed.
-    if out.file() is none { return io.print_error(words.trim_end()) }
+    if is_printed { return io.print_error(words.trim_end()) }
   }
 
   io.with_stdout(add => add(words))
