@@ -36,5 +36,13 @@ expect_exit 0 "$PROGRAM" --count 9 --out /dev/stdout
 expect_exit 1 "$PROGRAM" --count 9 --out missing/wall.svg
 expect_text err 'no such file or folder'
 
+# Output that's lost to a full disk is a failure, whichever stream it was for.
+if [ -c /dev/full ]; then
+  expect_exit 1 sh -c '"$PROGRAM" --count 9 > /dev/full'
+  expect_exit 1 sh -c '"$PROGRAM" --count 9 --out wall.svg > /dev/full'
+  expect_exit 1 sh -c '"$PROGRAM" --count 9 --out - > /dev/full'
+  expect_exit 1 sh -c '"$PROGRAM" --count 9 --out - 2> /dev/full'
+fi
+
 expect_exit 0 "$PROGRAM" --help
 expect_text out usage
