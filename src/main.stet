@@ -56,6 +56,11 @@ fn is_standard_output(out: cli.FileOrDash) -> Bool {
   io.is_same_file(path, "/dev/stdout")
 }
 
+// Unlike `io.print_error`, this fails if the text is lost.
+fn write_stderr(text: Str) {
+  if Stderr.write(text) is :failed(reason) { fail io.Error { path: "standard error", reason } }
+}
+
 fn run(options: Options, chart: Chart, cell_size: Int) {
   primes = inks.primes_around(chart)
   min_length = options.min_length else max(chart.outer_ring().ceil_div(2), rays.shortest_ray)
@@ -72,7 +77,7 @@ fn run(options: Options, chart: Chart, cell_size: Int) {
     })
 
     // The ranking mustn't end up inside a picture that's printed.
-    if is_printed { return io.print_error(words.trim_end()) }
+    if is_printed { return write_stderr(words) }
   }
 
   io.with_stdout(add => add(words))
