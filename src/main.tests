@@ -1,4 +1,5 @@
 // These tests run the real main on a simulated machine.
+import unix { SignalKind }
 import server/scenarios { CommandResult, read_file_bytes, run_command }
 import ./samples
 
@@ -88,5 +89,38 @@ test "every option reaches the picture that's saved" with scenarios {
       expect run_command("{options} -o {name}").exit_code == 0
       expect read_file_bytes(name) == expected
     }
+  })
+}
+
+fn file_names() -> List<Text> { scenarios.main_host().edit_disk(disk => disk.files.keys()) }
+
+test "whenever a signal comes, it leaves one whole picture and no other file" with scenarios {
+  command = "--count 100 --cell-size 2 --format {each(Format.all)} --out wall"
+  signal = each(SignalKind.int, SignalKind.term, SignalKind.hup)
+  delay = each(0ms, 500ms, 1500ms)
+  with_tool(() => {
+    expect run_command(command).exit_code == 0
+    whole = read_file_bytes("wall")
+    scenarios.write_file("wall", "old")
+
+    // A save syncs the picture and then its folder, so it now takes two seconds.
+    scenarios.set_disk_fault(:slow(1s), optional: true)
+    running = scenarios.start_command(command)
+    scenarios.wait(delay)
+    running.signal(signal)
+    expect running.wait_for_exit(10s) == Int(signal.exit_code())
+    expect file_names() == ["wall"]
+    expect read_file_bytes("wall") == whole or scenarios.read_file("wall") == "old"
+  })
+}
+
+test "a save that fails leaves the old picture and no other file" with scenarios {
+  format = each(Format.all)
+  fault = each(scenarios.DiskFault.full, scenarios.DiskFault.error)
+  with_tool(() => {
+    scenarios.write_file("wall", "old")
+    scenarios.set_disk_fault(fault)
+    expect run_command("--count 100 --cell-size 2 --format {format} --out wall").exit_code == 1
+    expect file_names() == ["wall"] and scenarios.read_file("wall") == "old"
   })
 }
