@@ -1,9 +1,12 @@
 // The command line. Only this module reads arguments or writes anything.
 import cli
 import io
+import sockets
+import tasks
 import ./charts { Chart }
 import ./inks { Coloring }
 import ./layouts { Layout }
+import ./pictures { Picture }
 import ./poster
 import ./ppm
 import ./ranking
@@ -13,6 +16,9 @@ import ./svg
 
 // Any wider, and a picture's pixels might not fit in a list. Memory runs out long before that.
 const widest_chart = 1 << 22
+
+// How long a save may take to clean up after a signal. A second Ctrl-C doesn't wait.
+const cleanup_time = 30s
 
 type Start = Int where it >= 0
 type Count = Int where it >= 1
@@ -61,6 +67,32 @@ fn write_stderr(text: Str) {
   if Stderr.write(text) is :failed(reason) { fail io.Error { path: "standard error", reason } }
 }
 
+// A file is saved by way of a hidden draft. A signal would leave that behind, so here it cancels
+// the save first. Pipes and terminals have no draft and may block, so a signal ends those at once.
+fn save_or_print(out: Path?, fill: fn(fn([u8]) fails io.Error) fails io.Error) {
+  path = out else return io.with_stdout(fill)
+  if io.stat(path) is some(found) and found.kind != :file { return io.save_or_print(path, fill) }
+
+  (_, received) = sockets.until_signal([:int, :term, :hup], cleanup_time, () => {
+    io.save_or_print(path, add => fill(piece => {
+      if not tasks.yield_now() { fail io.error(path, :canceled) }
+      add(piece)
+    }))
+  })
+
+  if received is some(signal) { Signals.exit_with_signal(signal) }
+}
+
+fn write_picture(picture: Picture, format: Format, out: Path?) {
+  match format {
+    :svg => save_or_print(out, add => svg.write(picture, add))
+    :ppm => {
+      canvas = ppm.paint(picture)  // If memory runs out here, there's no draft to leave behind.
+      save_or_print(out, add => canvas.write(add))
+    }
+  }
+}
+
 fn run(options: Options, chart: Chart, cell_size: Int) {
   primes = inks.primes_around(chart)
   min_length = options.min_length else max(chart.outer_ring().ceil_div(2), rays.shortest_ray)
@@ -71,10 +103,7 @@ fn run(options: Options, chart: Chart, cell_size: Int) {
     is_printed = is_standard_output(out)  // This comes first, since a save replaces the file.
     picture =
       poster.compose(chart, inks.choose(chart, primes, options.colorings), streaks, cell_size)
-    io.save_or_print(out.path(), add => match options.format else format_named(out.text()) {
-      :svg => svg.write(picture, add)
-      :ppm => ppm.write(picture, add)
-    })
+    write_picture(picture, options.format else format_named(out.text()), out.path())
 
     // The ranking mustn't end up inside a picture that's printed.
     if is_printed { return write_stderr(words) }

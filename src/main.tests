@@ -82,7 +82,7 @@ test "every option reaches the picture that's saved" with scenarios {
   picture = poster.compose(chart, chosen, samples.streaks_of(chart, 7, 5), 7)
   var as_svg = List<u8>(), as_ppm = List<u8>()
   svg.write(picture, piece => as_svg.extend(piece))
-  ppm.write(picture, piece => as_ppm.extend(piece))
+  ppm.paint(picture).write(piece => as_ppm.extend(piece))
   with_tool(() => {
     options = "-s 5 -n 100 -l hex -c twins -c divisors -t 7 -m 5 --cell-size 7"
     for (name, expected) in [("wall.svg", as_svg), ("wall.ppm", as_ppm)] {

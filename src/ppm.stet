@@ -5,16 +5,16 @@ import ./geometry { Rect, pixel_of }
 import ./inks { Color, Ink }
 import ./pictures { Label, Outline, Picture }
 
-pub fn write<E>(picture: Picture, add: fn([u8]) fails E) {
-  canvas = paint(picture)
-  add("P6\n{picture.frame.width} {picture.frame.height}\n255\n")
-  add(canvas.bytes)
+// Each pixel is three bytes: red, green and blue.
+pub type Canvas { frame: Rect, bytes: List<u8> }
+
+// Writes a row at a time, so that a long save can be stopped.
+pub fn Canvas.write<E>(self, add: fn([u8]) fails E) {
+  add("P6\n{@frame.width} {@frame.height}\n255\n")
+  for row in @bytes.chunks(3 * @frame.width) { add(row) }
 }
 
-// Each pixel is three bytes: red, green and blue.
-type Canvas { frame: Rect, bytes: List<u8> }
-
-fn paint(picture: Picture) -> Canvas {
+pub fn paint(picture: Picture) -> Canvas {
   frame = picture.frame
   var canvas = Canvas { frame, bytes: List.filled(3 * frame.width * frame.height, u8(0)) }
   canvas.fill(frame, pictures.background)

@@ -140,7 +140,7 @@ test "an outline is painted all along its band, except over primes" {
 // Writes the file, and reads its pixels back.
 fn read_back(picture: Picture) -> Canvas {
   var file = List<u8>()
-  write(picture, piece => file.extend(piece))
+  paint(picture).write(piece => file.extend(piece))
   header = "P6\n{picture.frame.width} {picture.frame.height}\n255\n"
   pixels = file.strip_prefix(header) else panic("the header is wrong")
   Canvas { frame: picture.frame, bytes: pixels }
