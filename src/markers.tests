@@ -1,19 +1,34 @@
 import ./charts { Chart }
-import ./layouts { Layout }
+import ./layouts { Cell, Layout }
 import ./samples { picture_of, streaks_of }
+
+// Whether a cell's center is inside the outline for this place in the ranking.
+fn is_outlined(picture: Picture, place: Size, cell: Cell) -> Bool {
+  outline =
+    picture.outlines.first_where(each => each.color == color_of(place)) else panic("no outline")
+  outline.distance_to(picture.grid.place(cell).center()) < outline.radius
+}
 
 test "an outline surrounds its ray's cells, and no others" (layout: Layout, first: u16, more: u8) {
   chart = Chart { layout, first, last: Int(first) + more }
   picture = picture_of(chart, 9, top: 7)
   for place, streak in streaks_of(chart, 7, 3) {
-    outline =
-      picture.outlines.first_where(each => each.color == color_of(place)) else panic("no outline")
     on_ray = streak.ray.numbers(chart)
     for number in chart.first..=chart.last {
-      center = picture.grid.place(chart.cell_of(number)).center()
-      expect (outline.distance_to(center) < outline.radius) == on_ray.has(number)
+      expect is_outlined(picture, place, chart.cell_of(number)) == on_ray.has(number)
     }
   }
+}
+
+// 4n² + 68n + 347 runs down-right from 347. The cell before that has 423, and the formula
+// gives 283.
+test "at a pixel a cell, an outline doesn't reach back to a number that its formula doesn't give" {
+  chart = Chart { layout: :square, first: 41, last: 1640 }
+  ray = streaks_of(chart, 2, 10)[1].ray
+  expect ray.formula.text() == "4n² + 68n + 347" and chart.number_at(ray.cell(-1)) == 423
+
+  picture = picture_of(chart, 1, top: 2, min_length: 10)
+  expect not is_outlined(picture, 1, chart.cell_of(423))
 }
 
 test "badges cover neither the chart nor each other, even when rays are crowded" {
