@@ -9,9 +9,34 @@ fn is_outlined(picture: Picture, place: Size, cell: Cell) -> Bool {
   outline.distance_to(picture.grid.place(cell).center()) < outline.radius
 }
 
-test "an outline surrounds its ray's cells, and no others" (layout: Layout, first: u16, more: u8) {
+test "of the cells in line with a ray, its outline holds just those that the formula is for" (
+  layout: Layout,
+  first: u16,
+  more: u8,
+) {
   chart = Chart { layout, first, last: Int(first) + more }
-  picture = picture_of(chart, 9, top: 7)
+  for size in 1..=8 {
+    picture = picture_of(chart, size, top: 7)
+    for place, streak in streaks_of(chart, 7, 3) {
+      ray = streak.ray
+      for n in -chart.cells_across()..chart.cells_across() {
+        if chart.number_at(ray.cell(n)) is none { continue }
+        expect is_outlined(picture, place, ray.cell(n)) == (0 <= n < ray.length)
+      }
+    }
+  }
+}
+
+type LargeCell = Int where 4 <= it <= 30
+
+test "from four pixels a cell, an outline surrounds its ray's cells, and no others" (
+  layout: Layout,
+  first: u16,
+  more: u8,
+  size: LargeCell,
+) {
+  chart = Chart { layout, first, last: Int(first) + more }
+  picture = picture_of(chart, size, top: 7)
   for place, streak in streaks_of(chart, 7, 3) {
     on_ray = streak.ray.numbers(chart)
     for number in chart.first..=chart.last {
