@@ -22,6 +22,6 @@
 - A prime is a twin even if its partner is just outside the range.
 - When colorings are combined, twins win over primes, and primes over divisors. With `twins` alone, the other primes are dim.
 - Counts of divisors are colored in bands that double, up to 129 and over. 0 and 1 have a color of their own.
-- An outline passes behind primes at every size of cell, and may cover numbers that aren't prime. It's at least five pixels wide inside, so with cells smaller than that, the ray is the line down its middle.
+- An outline passes behind primes at every size of cell, and may cover numbers that aren't prime. It's at least five pixels wide inside, so with cells smaller than that, the ray is the line down its middle. That line begins at n = 0, and may run a few pixels past the chart's edge.
 - Hexagonal cells under six pixels wide are drawn as staggered rectangles.
 - A chart over 4,194,304 pixels wide is refused, since its pixels couldn't be addressed.

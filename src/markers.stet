@@ -13,7 +13,8 @@ pub fn color_of(place: Size) -> Color { colors[place % colors.size] }
 // `cells` is the rectangle around the chart, which badges stay out of.
 pub fn add(edit picture: Picture, cells: Rect, streaks: [Streak], scale: Int) {
   grid = picture.grid
-  radius = max(0.5 * F64(grid.cell_width), 2.5)
+  half_cell = 0.5 * F64(grid.cell_width)
+  radius = max(half_cell, 2.5)
   thickness = max(0.75 * F64(scale), F64(grid.cell_width) / 16.0)
   badge_size = scale * (max(font.width("{streaks.size}"), font.digit_height) + 6)
   var badges = Badges { size: badge_size, keep_out: cells.grown(4 * scale) }
@@ -21,11 +22,16 @@ pub fn add(edit picture: Picture, cells: Rect, streaks: [Streak], scale: Int) {
   for place, streak in streaks {
     ray = streak.ray
     color = color_of(place)
-    from = grid.place(ray.origin).center()
-    to = grid.place(ray.cell(ray.length - 1)).center()
+    first = grid.place(ray.origin).center()
+    last = grid.place(ray.cell(ray.length - 1)).center()
+    heading = (last - first).normalize() else panic("a ray's ends are different cells")
+
+    // An outline that's wider than a cell slides outward, where the chart has ended, so that its
+    // round end holds no cell before n = 0.
+    slide = heading.scale(radius - half_cell)
+    (from, to) = (first + slide, last + slide)
     picture.add_outline(Outline { from, to, radius, thickness, color })
 
-    heading = (to - from).normalize() else panic("a ray's ends are different cells")
     tip = to + heading.scale(radius + thickness)
     center = badges.place(tip, heading)
     badge = Rect.square_around(center, badge_size)

@@ -54,7 +54,7 @@ test "an outline runs down Euler's column, under its primes" {
   chart = Chart { layout: :triangle, first: 41, last: 1640 }
   source = source_of(picture_of(chart, 2, top: 1, min_length: 20))
   (before, after) = source.cut_text(
-    "M4.25 1.00L4.25 79.00A3.25 3.25 0 0 1 -2.25 79.00L-2.25 1.00A3.25 3.25 0 0 1 4.25 1.00z"
+    "M4.25 2.50L4.25 80.50A3.25 3.25 0 0 1 -2.25 80.50L-2.25 2.50A3.25 3.25 0 0 1 4.25 2.50z"
   )
   expect after is not none and corners(before, Ink.prime.color).is_empty()
 }
