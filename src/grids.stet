@@ -30,6 +30,8 @@ pub fn Grid.new(layout: Layout, cell_width: Int) -> Grid {
 
 // The rectangle around a cell.
 pub fn Grid.place(self, cell: Cell) -> Rect {
+  claim result.width == @cell_width and result.height == @row_height + @tip
+
   lean = if @leans { (cell.y * @cell_width).floor_div(2) } else { 0 }
   Rect {
     left: cell.x * @cell_width + lean,
@@ -56,6 +58,11 @@ pub fn Grid.apex(self, cell: Rect) -> Int {
 // Returns where a cell begins and ends on one line of its rectangle. The top tip is the complement
 // of the bottom one, so that rows meet with no gaps.
 pub fn Grid.span(self, cell: Rect, line: Int) -> (Int, Int) {
+  // Between its tips a cell has its full width, so in a sound grid no number vanishes.
+  claim if @tip <= line < @row_height {
+    result.0 == cell.left and result.1 == cell.left + cell.width
+  }
+
   if line < @tip {
     middle = cell.left + @apex(cell)
     return (middle - @taper(line), middle + @taper(line))

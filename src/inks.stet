@@ -25,15 +25,18 @@ pub table Ink  | color: Color | means_prime: Bool | meaning: Str {
 }
 
 // The ink of a number that isn't prime.
-table divisor_ink(count: Int) -> Ink {
-  1        => :zero_or_one
-  3..=4    => :divisors_3
-  5..=8    => :divisors_5
-  9..=16   => :divisors_9
-  17..=32  => :divisors_17
-  33..=64  => :divisors_33
-  65..=128 => :divisors_65
-  else     => :divisors_129
+fn divisor_ink(count: Int) -> Ink {
+  match count {
+    1 => :zero_or_one
+    3..=4 => :divisors_3
+    5..=8 => :divisors_5
+    9..=16 => :divisors_9
+    17..=32 => :divisors_17
+    33..=64 => :divisors_33
+    65..=128 => :divisors_65
+    _ if count >= 129 => :divisors_129
+    else => panic("a number that isn't prime has one divisor, or more than two")
+  }
 }
 
 // Sieves the chart's numbers and two more at each end, since a prime's twin may be off the chart.
@@ -71,18 +74,19 @@ fn prime_ink(number: Int, primes: Primes, shows_twins: Bool, lone: Ink) -> Ink {
 }
 
 fn shade_by_divisors(edit inks: [Ink], chart: Chart) {
+  proved require chart.first > 0 or inks.first() == :not_prime
   claim every at, ink in inks {
     if (old inks)[at].means_prime { ink == (old inks)[at] } else { not ink.means_prime }
   }
 
   // Every number divides 0, so it has no count.
-  if chart.first == 0 { shade(edit inks[0], :zero_or_one) }
+  if chart.first == 0 { inks[0] = :zero_or_one }
   divisors.each_count(max(chart.first, 1), chart.last + 1, (number, count) => {
-    shade(edit inks[number - chart.first], divisor_ink(count))
+    shade(edit inks[number - chart.first], count)
   })
 }
 
 // Primes keep their own inks.
-fn shade(edit ink: Ink, shading: Ink) {
-  if not ink.means_prime { ink = shading }
+fn shade(edit ink: Ink, divisor_count: Int) {
+  if not ink.means_prime { ink = divisor_ink(divisor_count) }
 }
