@@ -1,3 +1,4 @@
+import ./layouts { Layout }
 import ./samples { picture_of }
 
 const euler = Chart { layout: :triangle, first: 41, last: 1640 }
@@ -16,4 +17,8 @@ test "numbers are written inside their own cells, once there's room" {
     cell = picture.grid.place(euler.cell_of(41 + at))
     expect label.text == "{41 + at}" and cell.union(label.bounds()) == cell
   }
+}
+
+test "unless a size is chosen, each of a million numbers is a pixel" {
+  expect usual_cell_size(Chart { layout: each(Layout.all), first: 1, last: 1_000_000 }) == 1
 }

@@ -151,3 +151,21 @@ test "each cell has the color that the key gives for its number" {
   canvas = read_back(sample.picture)
   expect_true_colors(sample, (x, y) => canvas.color_at(x, y))
 }
+
+test "every formula, number and word can be read from the pixels, dot for dot" {
+  chart = Chart { layout: each(Layout.all), first: 0, last: 99 }
+  picture = picture_of(chart, each(1, 45), top: 3, coloring: each(Coloring.all))
+  expect picture.labels.count(label => label.text.contains("n²")) == 3
+
+  canvas = read_back(picture)
+  for label in picture.labels {
+    var dots = Set<(Int, Int)>()
+    font.each_dot(label.text, (x, y) => dots.add((x, y)))
+    for y in 0..label.bounds().height {
+      for x in 0..label.bounds().width {
+        is_inked = canvas.color_at(label.left + x, label.top + y) == label.color
+        expect is_inked == dots.has((x / label.scale, y / label.scale))
+      }
+    }
+  }
+}
