@@ -1,10 +1,11 @@
 # Notes
 
 ## Open questions
-- **What is "unusually rich"?** The spec doesn't say. Here it's a ray's primes divided by the primes that numbers of the same sizes have on average. A plain share of primes would favor whichever rays have the smallest numbers.
-- **What is a "straight ray"?** Here it's a line of touching cells that runs outward to the chart's edge, from as far in as one rising quadratic with the layout's own n² term holds: 4n² in the square spiral, 3n² in the hexagonal one and n² in the triangle. Any three numbers fit some quadratic, so a line with another term, such as 9, 11, 29 in the square spiral (8n² - 6n + 9), isn't a ray. A line through the center is two rays, and neither a stretch in the middle of a ray nor a line of knight's moves is ranked.
-- **May an outline hold cells that aren't on its ray?** Here it's at least five pixels wide inside, so at a pixel a cell it also holds the ray's neighbors, which the formula doesn't give. The alternative is an outline that hugs the ray.
-- **Should a name such as `wall.png` be refused?** Here any name that doesn't end in `.ppm` gets an SVG, unless `--format` is given.
+- **What is "unusually rich"?** The spec doesn't say. Here it's a ray's primes divided by the primes that numbers of the same sizes have on average. A plain share of primes would favor whichever rays have the smallest numbers. Both let a short, lucky ray win: with `--start 41 --min-length 3`, the best has 3 primes in 4 cells. The alternative is to rank by how unlikely the count is, which there puts the two halves of Euler's diagonal first, and on the default chart keeps four of the top five.
+- **What is a "straight ray"?** Here it's a line of touching cells that runs outward to the chart's edge, from as far in as one rising quadratic with the layout's own n² term holds: 4n² in the square spiral, 3n² in the hexagonal one and n² in the triangle. Any three numbers fit some quadratic, so a line with another term, such as 9, 11, 29 in the square spiral (8n² - 6n + 9), isn't a ray. A line through the center is two rays, and neither a stretch in the middle of a ray nor a line of knight's moves is ranked. In a square spiral of a million numbers, no line to the edge with another n² term is over three cells long, so little is lost by that. Stretches would matter: with `--start 41`, one has 37 primes in 40 cells, but its whole ray comes third.
+- **May an outline hold cells that aren't on its ray?** Here it's at least five pixels wide inside, so at a pixel a cell it also holds the ray's neighbors, which the formula doesn't give. The alternative is an outline that hugs the ray, but on the default chart that looks like a solid line, and the streak inside can't be made out.
+- **Should a name such as `wall.png` be refused?** Here any name that doesn't end in `.ppm` gets an SVG, unless `--format` is given. The alternative is to refuse an ending other than `.svg` or `.ppm`.
+- **Should the poster list every ranked ray?** Here it does, so `--top 1000000 --min-length 3` makes it 148,000 pixels tall, which takes 4 GB as a PPM. The alternative is to list the first few, and only print the rest.
 
 ## Rules that must always hold
 1. Every number in the range has exactly one cell, and no two share one.
