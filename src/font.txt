@@ -18,13 +18,13 @@ a     b     c     d     e     f     g     h     i     j     k     l     m     n 
 .#### ####. .###. .#### .###. .#... .#### #...# .###. ...#. #..#. .###. #.#.# #...# .###. ####.
 ..... ..... ..... ..... ..... ..... ....# ..... ..... #..#. ..... ..... ..... ..... ..... #....
 ..... ..... ..... ..... ..... ..... .###. ..... ..... .##.. ..... ..... ..... ..... ..... #....
-q     r     s     t     u     v     w     x     y     z     D     F     P     R     #
-..... ..... ..... .#... ..... ..... ..... ..... ..... ..... ####. ##### ####. ####. .#.#.
-..... ..... ..... .#... ..... ..... ..... ..... ..... ..... #...# #.... #...# #...# .#.#.
-.#### #.##. .#### ####. #...# #...# #...# #...# #...# ##### #...# #.... #...# #...# #####
-#...# ##..# #.... .#... #...# #...# #...# .#.#. #...# ...#. #...# ####. ####. ####. .#.#.
-#...# #.... .###. .#... #...# #...# #.#.# ..#.. #...# ..#.. #...# #.... #.... #.#.. #####
-#...# #.... ....# .#..# #..## .#.#. #.#.# .#.#. #...# .#... #...# #.... #.... #..#. .#.#.
-.#### #.... ####. ..##. .##.# ..#.. .#.#. #...# .#### ##### ####. #.... #.... #...# .#.#.
-....# ..... ..... ..... ..... ..... ..... ..... ....# ..... ..... ..... ..... ..... .....
-....# ..... ..... ..... ..... ..... ..... ..... .###. ..... ..... ..... ..... ..... .....
+q     r     s     t     u     v     w     x     y     z     D     F     P     R     S     #
+..... ..... ..... .#... ..... ..... ..... ..... ..... ..... ####. ##### ####. ####. .#### .#.#.
+..... ..... ..... .#... ..... ..... ..... ..... ..... ..... #...# #.... #...# #...# #.... .#.#.
+.#### #.##. .#### ####. #...# #...# #...# #...# #...# ##### #...# #.... #...# #...# #.... #####
+#...# ##..# #.... .#... #...# #...# #...# .#.#. #...# ...#. #...# ####. ####. ####. .###. .#.#.
+#...# #.... .###. .#... #...# #...# #.#.# ..#.. #...# ..#.. #...# #.... #.... #.#.. ....# #####
+#...# #.... ....# .#..# #..## .#.#. #.#.# .#.#. #...# .#... #...# #.... #.... #..#. ....# .#.#.
+.#### #.... ####. ..##. .##.# ..#.. .#.#. #...# .#### ##### ####. #.... #.... #...# ####. .#.#.
+....# ..... ..... ..... ..... ..... ..... ..... ....# ..... ..... ..... ..... ..... ..... .....
+....# ..... ..... ..... ..... ..... ..... ..... .###. ..... ..... ..... ..... ..... ..... .....

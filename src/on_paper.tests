@@ -6,7 +6,7 @@ import ./layouts { Layout }
 // A place on the paper, with y running up. A hexagon is two units wide.
 pub type Spot = (Int, Int)
 
-pub data Line { direction: Text, numbers: List<Int>, primes: Int, richness: Int }
+pub data Line { direction: Text, numbers: List<Int>, primes: Int, richness: Int, surprise: Int }
 
 // The steps to the cells that touch one, counterclockwise.
 fn steps_of(layout: Layout) -> List<Spot> {
@@ -78,8 +78,14 @@ pub fn ranking(chart: Chart, min_length: Int) -> List<Line> {
 
       numbers = List.filled_by(length, n => paper.get(moved(start, step, n)) else panic("it fit"))
       primes = numbers.count(number => is_prime[number - chart.first])
-      richness = millionths(F64(primes) / usual_primes(numbers))
-      lines.push(Line { direction: direction_name(step.0, step.1), numbers, primes, richness })
+      usual = usual_primes(numbers)
+      lines.push(Line {
+        direction: direction_name(step.0, step.1),
+        numbers,
+        primes,
+        richness: millionths(F64(primes) / usual),
+        surprise: millionths((F64(primes) - usual) / usual.sqrt()),
+      })
     }
   }
 

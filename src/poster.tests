@@ -5,8 +5,8 @@ const euler = Chart { layout: :triangle, first: 41, last: 1640 }
 
 test "a poster has a badge, a title, a key to the inks that it uses, and the ranking" {
   expect picture_of(euler, 1, top: 1, min_length: 20).labels.map(label => label.text).join("|")
-    == "1|41 to 1,640 in a triangle|prime|not prime|#|Formula|n|Direction|Primes|Richness|"
-      + "1|n² + n + 41|0 to 39|down|40 of 40|5.61 × usual"
+    == "1|41 to 1,640 in a triangle|prime|not prime|#|Formula|n|Direction|Primes|Richness|Surprise|"
+      + "1|n² + n + 41|0 to 39|down|40 of 40|5.61 × usual|12.30"
 }
 
 test "numbers are written inside their own cells, once there's room" {

@@ -3,11 +3,14 @@ import ./charts { Chart }
 import ./rays { Ray, is_ray }
 import ./sieve { Primes }
 
-// The richness of a ray that has just the usual number of primes.
-pub const usual_richness = 1_000_000
+// Richness and surprise are kept in millionths.
+pub const million = 1_000_000
 
-// A ray, with the count of primes on it.
-pub data Streak { ray: Ray, primes: Int, richness: Int }
+// The richness of a ray that has just the usual number of primes.
+const usual_richness = million
+
+// A ray, with the count of primes on it, and two measures of how far that is from the usual count.
+pub data Streak { ray: Ray, primes: Int, richness: Int, surprise: Int }
 
 // Returns up to `top` rays that have more primes than usual, with the richest first.
 pub fn rank(chart: Chart, primes: Primes, min_length: Int, top: Size) -> List<Streak> {
@@ -70,9 +73,17 @@ fn measure(ray: Ray, chart: Chart, primes: Primes) -> Streak {
   }
 
   found = numbers.count(number => primes.has(number))
-  ratio = F64(found) / numbers.sum(number => prime_density(number))
-  richness = (ratio * F64(usual_richness)).round().to_int() else panic("a ray has a number above 1")
-  Streak { ray, primes: found, richness }
+  usual = numbers.sum(number => prime_density(number))
+  Streak {
+    ray,
+    primes: found,
+    richness: in_millionths(F64(found) / usual),
+    surprise: in_millionths((F64(found) - usual) / usual.sqrt()),
+  }
+}
+
+fn in_millionths(score: F64) -> Int {
+  (score * F64(million)).round().to_int() else panic("a ray has a number above 1")
 }
 
 // By the prime number theorem, about one in ln(n) of the numbers near n is prime.

@@ -51,6 +51,7 @@ fn lines_of(chart: Chart, min_length: Int, top: Size) -> List<Line> {
     numbers: streak.ray.numbers(chart),
     primes: streak.primes,
     richness: streak.richness,
+    surprise: streak.surprise,
   })
 }
 

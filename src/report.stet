@@ -22,19 +22,23 @@ pub fn title(chart: Chart) -> Text {
 
 // Returns the headings, and then a row for each streak.
 pub fn ranking_rows(streaks: [Streak]) -> List<List<Text>> {
-  var rows: List<List<Text>> = [["#", "Formula", "n", "Direction", "Primes", "Richness"]]
+  var rows: List<List<Text>> = [
+    ["#", "Formula", "n", "Direction", "Primes", "Richness", "Surprise"],
+  ]
   for place, streak in streaks {
     ray = streak.ray
-    richness = F64(streak.richness) / F64(ranking.usual_richness)
     rows.push([
       "{place + 1}",
       ray.formula.text(),
       "0 to {(ray.length - 1).with_commas()}",
       ray.direction.name,
       "{streak.primes.with_commas()} of {ray.length.with_commas()}",
-      "{richness.to_fixed(2)} × usual",
+      "{two_decimals(streak.richness)} × usual",
+      two_decimals(streak.surprise),
     ])
   }
 
   rows
 }
+
+fn two_decimals(millionths: Int) -> Text { (F64(millionths) / F64(ranking.million)).to_fixed(2) }

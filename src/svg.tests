@@ -214,8 +214,8 @@ test "each formula's numbers run in the direction that's printed, inside the out
   headings = writings.find_where(writing => writing.text == "#") else panic("no ranking")
   strokes = strokes_in(source)
   var directions = Set<Text>()
-  for at, row in writings[headings + 6..].chunks(6).list() {
-    [place, formula, range, direction, _, _] = row else panic("a row has six columns")
+  for at, row in writings[headings + 7..].chunks(7).list() {
+    [place, formula, range, direction, _, _, _] = row else panic("a row has seven columns")
     last_n = range.text.trim_prefix("0 to ").to_int() else panic("not a range")
     centers = List.filled_by(last_n + 1, n => writings[by_hand.evaluate(formula.text, n)].center)
     step = (centers[last_n] - centers[0]).scale(1.0 / F64(last_n))
