@@ -49,11 +49,11 @@ test "from four pixels a cell, an outline surrounds its ray's cells, and no othe
 // gives 283.
 test "at a pixel a cell, an outline doesn't reach back to a number that its formula doesn't give" {
   chart = Chart { layout: :square, first: 41, last: 1640 }
-  ray = streaks_of(chart, 2, 10)[1].ray
+  ray = streaks_of(chart, 4, 10)[3].ray
   expect ray.formula.text() == "4n² + 68n + 347" and chart.number_at(ray.cell(-1)) == 423
 
-  picture = picture_of(chart, 1, top: 2, min_length: 10)
-  expect not is_outlined(picture, 1, chart.cell_of(423))
+  picture = picture_of(chart, 1, top: 4, min_length: 10)
+  expect not is_outlined(picture, 3, chart.cell_of(423))
 }
 
 test "badges cover neither the chart nor each other, even when rays are crowded" {

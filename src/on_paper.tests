@@ -90,7 +90,7 @@ pub fn ranking(chart: Chart, min_length: Int) -> List<Line> {
   }
 
   lines.retain(line => line.richness > 1_000_000)
-  lines.sorted_by(line => (-line.richness, line.numbers[0], line.numbers[line.numbers.size - 1]))
+  lines.sorted_by(line => (-line.surprise, line.numbers[0], line.numbers[line.numbers.size - 1]))
 }
 
 pub fn usual_primes(numbers: [Int]) -> F64 {

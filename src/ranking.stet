@@ -1,4 +1,4 @@
-// Ranks rays by how much richer in primes they are than other numbers of their size.
+// Ranks rays by how surprising their counts of primes are, for numbers of their size.
 import ./charts { Chart }
 import ./rays { Ray, is_ray }
 import ./sieve { Primes }
@@ -12,7 +12,7 @@ const usual_richness = million
 // A ray, with the count of primes on it, and two measures of how far that is from the usual count.
 pub data Streak { ray: Ray, primes: Int, richness: Int, surprise: Int }
 
-// Returns up to `top` rays that have more primes than usual, with the richest first.
+// Returns up to `top` rays that have more primes than usual, with the most surprising first.
 pub fn rank(chart: Chart, primes: Primes, min_length: Int, top: Size) -> List<Streak> {
   require min_length >= rays.shortest_ray
   claim every streak in result { streak.ray.length >= min_length }
@@ -43,13 +43,13 @@ pub fn rank(chart: Chart, primes: Primes, min_length: Int, top: Size) -> List<St
   }
 
   measured = rays.find(chart, min_length).map(ray => measure(ray, chart, primes))
-  richest(measured.filter(streak => streak.richness > usual_richness), top)
+  most_surprising(measured.filter(streak => streak.richness > usual_richness), top)
 }
 
-// Of two equally rich rays, the one that starts at the smaller number comes first.
+// Of two equally surprising rays, the one that starts at the smaller number comes first.
 pub spec fn outranks(one: Streak, other: Streak) -> Bool {
-  one.richness > other.richness
-    or (one.richness == other.richness and one.ray.formula.at(0) < other.ray.formula.at(0))
+  one.surprise > other.surprise
+    or (one.surprise == other.surprise and one.ray.formula.at(0) < other.ray.formula.at(0))
 }
 
 pub spec fn is_in_order(streaks: [Streak]) -> Bool {
@@ -91,19 +91,19 @@ fn prime_density(number: Int) -> F64 {
   if number < 2 { 0.0 } else if number == 2 { 1.0 } else { 1.0 / F64(number).ln() }
 }
 
-fn richest(streaks: [Streak], top: Size) -> List<Streak> {
+fn most_surprising(streaks: [Streak], top: Size) -> List<Streak> {
   claim result.size == min(top, streaks.size)
   claim every kept in result { streaks.has(kept) }
   claim is_in_order(result)
   claim if streaks.all_distinct(streak => streak.ray) { result.all_distinct(streak => streak.ray) }
 
-  // No ray is left out for a poorer one.
+  // No ray is left out for a less surprising one.
   claim every streak in streaks {
     result.has(streak)
       or (result.size == top and every kept in result { not outranks(streak, kept) })
   }
 
-  var ranked = streaks.sorted_by(streak => (-streak.richness, streak.ray.formula.c))
+  var ranked = streaks.sorted_by(streak => (-streak.surprise, streak.ray.formula.c))
   ranked.truncate(top)
   ranked
 }

@@ -28,20 +28,26 @@ fn richness_by_hand(numbers: [Int]) -> F64 {
   F64(numbers.count(number => by_hand.is_prime(number))) / on_paper.usual_primes(numbers)
 }
 
-test "the ranking has the richest rays, with their true counts of primes" (
+fn surprise_by_hand(numbers: [Int]) -> F64 {
+  (richness_by_hand(numbers) - 1.0) * on_paper.usual_primes(numbers).sqrt()
+}
+
+test "the ranking has the most surprising rays, with their true counts of primes" (
   layout: Layout,
   first: u16,
   more: u8,
   top: u8,
 ) {
   chart = Chart { layout, first, last: Int(first) + more }
-  scores = rays.find(chart, 4).map(ray => richness_by_hand(ray.numbers(chart)))
-  best = scores.filter(score => score > 1.0).sorted_by(score => -score)
+  scores = rays.find(chart, 4).map(ray => surprise_by_hand(ray.numbers(chart)))
+  best = scores.filter(score => score > 0.0).sorted_by(score => -score)
   ranked = ranking_of(chart, 4, top)
   expect ranked.size == min(best.size, Int(top))
   for place, streak in ranked {
-    expect (F64(streak.richness) / F64(usual_richness) - best[place]).abs() < 0.000001
-    expect streak.primes == streak.ray.numbers(chart).count(number => by_hand.is_prime(number))
+    numbers = streak.ray.numbers(chart)
+    expect (F64(streak.surprise) / 1e6 - best[place]).abs() < 0.000001
+    expect (F64(streak.richness) / 1e6 - richness_by_hand(numbers)).abs() < 0.000001
+    expect streak.primes == numbers.count(number => by_hand.is_prime(number))
   }
 }
 
@@ -57,6 +63,15 @@ fn lines_of(chart: Chart, min_length: Int, top: Size) -> List<Line> {
 
 // More places than any of these charts has rays.
 const every_place = 1_000_000
+
+test "no ray beats one that is richer and has more primes" (layout: Layout, first: u32, more: u16) {
+  ranked = ranking_of(Chart { layout, first, last: Int(first) + more / 8 }, 3, every_place)
+  for place, streak in ranked {
+    expect not ranked[place..].any(later => {
+      later.primes > streak.primes and later.richness > streak.richness
+    })
+  }
+}
 
 test "the ranking is the one on paper, wherever the last ring stops" {
   layout = each(Layout.all)
@@ -86,14 +101,15 @@ test "the ranking of a million numbers is the one on paper" {
   expect expected.size > 1000 and lines_of(chart, 3, every_place) == expected
 }
 
-// Numbers this large have almost the same logarithm, so rays tie if their shares of primes do.
+// Numbers this large have almost the same logarithm, so rays of one length tie if their counts of
+// primes do.
 test "in a tie, the ray that starts at the smaller number wins, and then the one that ends at it" {
   chart = Chart { layout: each(Layout.all), first: 10_000_000_000, last: 10_000_000_900 }
   lines = lines_of(chart, 3, every_place)
   var ties = 0, same_starts = 0
   for place in 1..lines.size {
     (winner, loser) = (lines[place - 1].numbers, lines[place].numbers)
-    if lines[place - 1].richness != lines[place].richness { continue }
+    if lines[place - 1].surprise != lines[place].surprise { continue }
 
     ties += 1
     if winner[0] == loser[0] { same_starts += 1 }
