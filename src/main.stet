@@ -27,7 +27,9 @@ type CellSize = Int where it >= 1
 type Format = svg | ppm
 
 // Winds whole numbers into a spiral or a triangle, and prints the formulas of the straight rays
-// that are richest in primes. With --out, it also draws the chart.
+// that are most surprisingly rich in primes. With --out, it also draws the chart.
+// Without --format, a name with a dot after its last slash (or anywhere, if it has no slash)
+// must end in .svg or .ppm, in capitals or small letters. A name with no such dot gets an SVG.
 data Options {
   start: Start = 1,           // the first number
   count: Count = 1_000_000,   // how many numbers
@@ -35,7 +37,7 @@ data Options {
   min_length: MinLength?,     // the shortest ray to rank, or else half the rings or rows
   top: Size = 5,              // how many rays to rank
   out: cli.FileOrDash?,       // where to save the picture
-  format: Format?,            // the picture's format, or else ppm for FILE.ppm and svg for others
+  format: Format?,            // the picture's format, which lets it have any name
   colorings: List<Coloring>,  // what to color by, or else primes; repeat it to combine them
   cell_size: CellSize?,       // the width of a cell, or else one that suits the count
 } where count - 1 <= charts.largest_number - start, "the range goes past 9,223,372,036,854,775,804"
@@ -52,8 +54,20 @@ Options is cli.Cli {
   cell_size as "--cell-size PIXELS"
 }
 
-fn format_named(file_name: Str) -> Format {
-  if file_name.lower_ascii().ends_with(".ppm") { :ppm } else { :svg }
+// Returns none if the picture's name has an ending that promises some other format.
+fn Options.picture_format(self) -> Format? {
+  if @format is some(chosen) { return chosen }
+  out = @out else return :svg
+  format_named(out.text())
+}
+
+fn format_named(name: Str) -> Format? {
+  lowered = name.lower_ascii()
+  if lowered.ends_with(".ppm") { return :ppm }
+  if lowered.ends_with(".svg") { return :svg }
+
+  file_name = name.cut_last('/').1 else name
+  if file_name.has('.') { none } else { :svg }
 }
 
 // Standard output has many names, such as /dev/fd/1 and the file that it's redirected to.
@@ -93,7 +107,7 @@ fn write_picture(picture: Picture, format: Format, out: Path?) {
   }
 }
 
-fn run(options: Options, chart: Chart, cell_size: Int) {
+fn run(options: Options, chart: Chart, cell_size: Int, format: Format) {
   primes = inks.primes_around(chart)
   min_length = options.min_length else max(chart.outer_ring().ceil_div(2), rays.shortest_ray)
   streaks = ranking.rank(chart, primes, min_length, options.top)
@@ -103,7 +117,7 @@ fn run(options: Options, chart: Chart, cell_size: Int) {
     is_printed = is_standard_output(out)  // This comes first, since a save replaces the file.
     picture =
       poster.compose(chart, inks.choose(chart, primes, options.colorings), streaks, cell_size)
-    write_picture(picture, options.format else format_named(out.text()), out.path())
+    write_picture(picture, format, out.path())
 
     // The ranking mustn't end up inside a picture that's printed.
     if is_printed { return write_stderr(words) }
@@ -114,6 +128,10 @@ fn run(options: Options, chart: Chart, cell_size: Int) {
 
 fn main() -> u8 {
   options = cli.read<Options>("primewall") catch e { return cli.report(e) }
+  format = options.picture_format() else return cli.report(
+    cli.invalid("primewall", "--out must end in .svg or .ppm, or else choose a --format")
+  )
+
   last = options.start + (options.count - 1)
   chart = Chart { layout: options.layout, first: options.start, last }
   cell_size = options.cell_size else poster.usual_cell_size(chart)
@@ -123,6 +141,6 @@ fn main() -> u8 {
     )
   }
 
-  run(options, chart, cell_size) catch e { return io.report(1, "primewall: {e}") }
+  run(options, chart, cell_size, format) catch e { return io.report(1, "primewall: {e}") }
   0
 }

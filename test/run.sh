@@ -36,6 +36,16 @@ expect_exit 0 "$PROGRAM" --count 9 --out /dev/stdout
 expect_exit 1 "$PROGRAM" --count 9 --out missing/wall.svg
 expect_text err 'no such file or folder'
 
+# A name that misleads is refused before the sieve, which couldn't get the memory for this count.
+echo old > old.png
+for name in new.png old.png "$(printf 'wall.\377')" ..; do
+  expect_exit 2 "$PROGRAM" --count 4000000000000 --out "$name"
+  expect_text err '.svg or .ppm, or else choose a --format'
+  [ ! -s out ]
+done
+[ "$(echo $(ls -A))" = 'err old.png out wall.ppm' ]
+echo old | cmp - old.png
+
 # Output that's lost to a full disk is a failure, whichever stream it was for.
 if [ -c /dev/full ]; then
   expect_exit 1 sh -c '"$PROGRAM" --count 9 > /dev/full'
