@@ -56,12 +56,27 @@ Options is cli.Cli {
 
 // Returns none if the picture's name has an ending that promises some other format.
 fn Options.picture_format(self) -> Format? {
+  claim (result is none) == @has_misleading_name()
+
   if @format is some(chosen) { return chosen }
   out = @out else return :svg
   format_named(out.text())
 }
 
+spec fn Options.has_misleading_name(self) -> Bool {
+  @format is none and @out is some(out) and misleads(out.text())
+}
+
+// Whether a name has a dot after its last slash, and ends in neither .svg nor .ppm.
+spec fn misleads(name: Str) -> Bool {
+  (any at, byte in name.bytes { byte == '.' and not name.bytes[at..].has('/') })
+    and not name.lower_ascii().ends_with(".svg")
+    and not name.lower_ascii().ends_with(".ppm")
+}
+
 fn format_named(name: Str) -> Format? {
+  claim (result is none) == misleads(name)
+
   lowered = name.lower_ascii()
   if lowered.ends_with(".ppm") { return :ppm }
   if lowered.ends_with(".svg") { return :svg }
@@ -127,6 +142,12 @@ fn run(options: Options, chart: Chart, cell_size: Int, format: Format) {
 }
 
 fn main() -> u8 {
+  // A name that misleads is refused before `run`, which alone touches a file.
+  claim never uses files except [run]
+  claim every cli.read<Options>(_, _, _, _, _) returned given {
+    if given.has_misleading_name() { run never called }
+  }
+
   options = cli.read<Options>("primewall") catch e { return cli.report(e) }
   format = options.picture_format() else return cli.report(
     cli.invalid("primewall", "--out must end in .svg or .ppm, or else choose a --format")
