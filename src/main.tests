@@ -170,6 +170,23 @@ test "every option reaches the picture that's saved" with scenarios {
   })
 }
 
+test "the poster's table is the printed one, row for row" with scenarios {
+  layout = each(Layout.all)
+  with_tool(() => {
+    ran = run_command("--start 41 --count 2500 --layout {layout} --min-length 3 --top 40 --out -")
+    rows = ran.stderr.lines()[3..].join(" ")
+    expect ran.stderr.lines().size == 4 + 40
+
+    // The table is the last thing that's written on a poster.
+    texts = ran.stdout.lines().filter(line => line.starts_with("<text"))
+    cells = texts.last_items(7 * (1 + 40)).map(line => {
+      copy line.trim_suffix("</text>").cut('>').1 else panic("no text")
+    })
+
+    expect cells.join(" ") == rows.words().list().join(" ")
+  })
+}
+
 fn file_names() -> List<Text> { scenarios.main_host().edit_disk(disk => disk.files.keys()) }
 
 const hundred_report = """
