@@ -9,9 +9,11 @@ None.
 3. Each printed formula gives every number on its marked ray.
 4. A ray that's shorter than the chosen minimum is never ranked.
 5. No qualifying ray is left out of the ranking for a less surprising one.
-6. A cell's color tells the truth about its number, and no outline hides a prime.
+6. In either theme, a cell's color tells the truth about its number, and no outline hides a prime.
 7. The poster's table and outlines show the same rays, in the same order, as the printed ranking.
 8. A name that's refused makes no file and changes none.
+9. Trimmed and put together, the sheets are exactly the poster. No part is missing, and none appears twice.
+10. A failed run never leaves a mix of old and new sheets.
 
 ## Other rules
 - Spirals run counterclockwise from the center. The triangle's rows have 1, 3, 5 and so on numbers, from left to right. The count is kept exactly, so the last ring or row may be partly filled.
@@ -24,6 +26,13 @@ None.
 - Counts of divisors are colored in bands that double, up to 129 and over. 0 and 1 have a color of their own.
 - An outline passes behind primes at every size of cell, and may cover numbers that aren't prime. It's at least five pixels wide inside, so with cells smaller than that it may hold its ray's side neighbors, and the ray is the line down its middle. That line begins at n = 0, and may run a few pixels past the chart's edge.
 - The poster lists every ranked ray, however tall that makes it, since each outline needs its formula.
-- Without `--format`, a name for `--out` that has a dot after its last slash, or anywhere if it has no slash, must end in `.svg` or `.ppm`, in capitals or small letters. Any other is refused as a wrong option, before any sieving. That includes `.wall`, `wall.` and `..`.
+- Without `--format` or `--paper`, a name for `--out` that has a dot after its last slash, or anywhere if it has no slash, must end in `.svg` or `.ppm`, in capitals or small letters. Any other is refused as a wrong option, before any sieving. That includes `.wall`, `wall.` and `..`.
 - Hexagonal cells under six pixels wide are drawn as staggered rectangles.
 - A chart over 4,194,304 pixels wide is refused, since its pixels couldn't be addressed.
+- A piece is the poster's width ÷ `--across` pixels wide, rounded up, and spans the paper between its 10 mm margins. It's as many whole pixels tall as fit between the margins at that scale. Pieces start at the poster's top left, and whatever lies past the poster's edge is white, in either theme.
+- An SVG sheet's trim marks and label are black, outside the piece, and at least 5 mm from the paper's edge.
+- The printed size is the poster's own, and not that of the sheets together. Halves round up.
+- Needing more than 99 rows is a wrong option even without `--out`. It's only found after the sieving, since the key and the ranking add to the poster's height.
+- A sheet can't be written if its name is taken by a folder, a link, a pipe or a read-only file. A link isn't followed, since no other file may change.
+- If standard output is one of the sheets, the ranking goes to standard error.
+- In light, each prime's color has a WCAG contrast of at least 3:1 against every color of a non-prime cell that can appear with it. Lettering has at least 4.5:1 against its paper, cell or badge. An outline has the color of its row in the table, so it's dark too, and is told from the primes by its hue.
