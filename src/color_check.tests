@@ -5,13 +5,14 @@ import ./inks { Color, Coloring, Ink }
 import ./layouts { Layout }
 import ./pictures { Picture }
 import ./poster
+import ./themes { Theme }
 
 pub data Sample { picture: Picture, colorings: List<Coloring> }
 
 // The second range has 110,880, with its 144 divisors.
-const firsts: List<Int> = [0, 110_700]
+pub const firsts: List<Int> = [0, 110_700]
 
-const coloring_choices: List<List<Coloring>> = [
+pub const coloring_choices: List<List<Coloring>> = [
   [:primes],
   [:twins],
   [:divisors],
@@ -20,13 +21,15 @@ const coloring_choices: List<List<Coloring>> = [
   [:divisors, :primes],
 ]
 
-// Makes the test try each layout and coloring, with bricks and hexagons of odd and even widths.
+// Makes the test try each layout, coloring and theme, with bricks and hexagons of odd and even
+// widths.
 pub fn each_sample() -> Sample {
   first = each(firsts)
   chart = Chart { layout: each(Layout.all), first, last: first + 250 }
   colorings = each(coloring_choices)
   chosen = inks.choose(chart, inks.primes_around(chart), colorings)
-  Sample { picture: poster.compose(chart, chosen, [], each(1, 2, 5, 6, 7, 24)), colorings }
+  picture = poster.compose(chart, chosen, [], each(1, 2, 5, 6, 7, 24), each(Theme.all))
+  Sample { picture, colorings }
 }
 
 // What the key should say of a number.
@@ -61,7 +64,9 @@ pub fn expect_true_colors(sample: Sample, color_at: fn(Int, Int) -> Color) {
 }
 
 test "no two inks look the same, and none looks like the paper" {
-  expect Set.of(Ink.all.map(ink => ink.color) + [pictures.background]).size == Ink.all.size + 1
+  theme = each(Theme.all)
+  expect Set.of(Ink.all.map(ink => theme.ink_color(ink)) + [theme.background]).size
+    == Ink.all.size + 1
 }
 
 test "the samples use every ink" {

@@ -9,19 +9,19 @@ pub type Coloring = primes | twins | divisors
 pub type Color = u32
 
 // `lone_prime` is dim, so that the twins stand out when they're all that was asked for.
-pub table Ink  | color: Color | means_prime: Bool | meaning: Str {
-  twin         | 0x5cf2ff     | true              | "twin prime"
-  prime        | 0xffe9a8     | true              | "prime"
-  lone_prime   | 0x46557a     | true              | "prime with no twin"
-  not_prime    | 0x141b33     | false             | "not prime"
-  zero_or_one  | 0x6b7280     | false             | "0 or 1"
-  divisors_3   | 0x15143c     | false             | "3-4 divisors"
-  divisors_5   | 0x281a5e     | false             | "5-8 divisors"
-  divisors_9   | 0x451e78     | false             | "9-16 divisors"
-  divisors_17  | 0x702380     | false             | "17-32 divisors"
-  divisors_33  | 0xa02a72     | false             | "33-64 divisors"
-  divisors_65  | 0xd03a55     | false             | "65-128 divisors"
-  divisors_129 | 0xf56a2c     | false             | "129+ divisors"
+pub table Ink  | on_dark: Color | on_light: Color | means_prime: Bool | meaning: Str {
+  twin         | 0x5cf2ff       | 0x1428c8        | true              | "twin prime"
+  prime        | 0xffe9a8       | 0x14141e        | true              | "prime"
+  lone_prime   | 0x46557a       | 0x6e737e        | true              | "prime with no twin"
+  not_prime    | 0x141b33       | 0xdce6f5        | false             | "not prime"
+  zero_or_one  | 0x6b7280       | 0xc4c4c4        | false             | "0 or 1"
+  divisors_3   | 0x15143c       | 0xd2e8ff        | false             | "3-4 divisors"
+  divisors_5   | 0x281a5e       | 0xc8f5d2        | false             | "5-8 divisors"
+  divisors_9   | 0x451e78       | 0xfff5aa        | false             | "9-16 divisors"
+  divisors_17  | 0x702380       | 0xffd296        | false             | "17-32 divisors"
+  divisors_33  | 0xa02a72       | 0xffb4aa        | false             | "33-64 divisors"
+  divisors_65  | 0xd03a55       | 0xf5afe6        | false             | "65-128 divisors"
+  divisors_129 | 0xf56a2c       | 0xbeb4ff        | false             | "129+ divisors"
 }
 
 // The ink of a number that isn't prime.

@@ -13,6 +13,7 @@ import ./ranking
 import ./rays
 import ./report
 import ./svg
+import ./themes { Theme }
 
 // Any wider, and a picture's pixels might not fit in a list. Memory runs out long before that.
 const widest_chart = 1 << 22
@@ -40,6 +41,7 @@ data Options {
   format: Format?,            // the picture's format, which lets it have any name
   colorings: List<Coloring>,  // what to color by, or else primes; repeat it to combine them
   cell_size: CellSize?,       // the width of a cell, or else one that suits the count
+  theme: Theme = :dark,       // the colors: for a screen, or for white paper
 } where count - 1 <= charts.largest_number - start, "the range goes past 9,223,372,036,854,775,804"
 
 Options is cli.Cli {
@@ -51,7 +53,8 @@ Options is cli.Cli {
   out as "-o --out FILE",
   format as "-f --format",
   colorings as "-c --color",
-  cell_size as "--cell-size PIXELS"
+  cell_size as "--cell-size PIXELS",
+  theme as "--theme"
 }
 
 // Returns none if the picture's name has an ending that promises some other format.
@@ -130,8 +133,8 @@ fn run(options: Options, chart: Chart, cell_size: Int, format: Format) {
 
   if options.out is some(out) {
     is_printed = is_standard_output(out)  // This comes first, since a save replaces the file.
-    picture =
-      poster.compose(chart, inks.choose(chart, primes, options.colorings), streaks, cell_size)
+    chosen = inks.choose(chart, primes, options.colorings)
+    picture = poster.compose(chart, chosen, streaks, cell_size, options.theme)
     write_picture(picture, format, out.path())
 
     // The ranking mustn't end up inside a picture that's printed.

@@ -157,12 +157,12 @@ test "when the picture is printed, the ranking goes to standard error" with scen
 test "every option reaches the picture that's saved" with scenarios {
   chart = Chart { layout: :hex, first: 5, last: 104 }
   chosen = inks.choose(chart, inks.primes_around(chart), [:twins, :divisors])
-  picture = poster.compose(chart, chosen, samples.streaks_of(chart, 7, 5), 7)
+  picture = poster.compose(chart, chosen, samples.streaks_of(chart, 7, 5), 7, :light)
   var as_svg = List<u8>(), as_ppm = List<u8>()
   svg.write(picture, piece => as_svg.extend(piece))
   ppm.paint(picture).write(piece => as_ppm.extend(piece))
   with_tool(() => {
-    options = "-s 5 -n 100 -l hex -c twins -c divisors -t 7 -m 5 --cell-size 7"
+    options = "-s 5 -n 100 -l hex -c twins -c divisors -t 7 -m 5 --cell-size 7 --theme light"
     for (name, expected) in [("wall.svg", as_svg), ("wall.ppm", as_ppm)] {
       expect run_command("{options} -o {name}").exit_code == 0
       expect read_file_bytes(name) == expected
@@ -260,5 +260,14 @@ test "a save that fails leaves the old picture and no other file" with scenarios
     scenarios.set_disk_fault(fault)
     expect run_command("--count 100 --cell-size 2 --format {format} --out wall").exit_code == 1
     expect file_names() == ["wall"] and scenarios.read_file("wall") == "old"
+  })
+}
+
+test "the picture is dark unless --theme says light, and the text is the same" with scenarios {
+  (option, paper) = each(("", 0x14), ("--theme dark", 0x14), ("--theme light", 0xff))
+  with_tool(() => {
+    expect run_command("--count 100 --top 1 --color twins {option} --out white.ppm")
+      == CommandResult { stdout: hundred_report }
+    expect read_file_bytes("white.ppm") is some(saved) and saved.last() == u8(paper)
   })
 }

@@ -1,14 +1,8 @@
 // Marks the ranked rays on a picture, each with an outline that leads to a numbered badge.
 import ./font
 import ./geometry { Point, Rect }
-import ./inks { Color }
 import ./pictures { Label, Outline, Patch, Picture }
 import ./ranking { Streak }
-
-const colors: List<Color> = [0xff5c7a, 0x4ade80, 0x5aa9ff, 0xff9f43, 0xd98bff, 0x2dd4bf, 0xc8e64a]
-
-// The color of the ray at this place in the ranking, counting from 0.
-pub fn color_of(place: Size) -> Color { colors[place % colors.size] }
 
 // `cells` is the rectangle around the chart, which badges stay out of.
 pub fn add(edit picture: Picture, cells: Rect, streaks: [Streak], scale: Int) {
@@ -21,7 +15,7 @@ pub fn add(edit picture: Picture, cells: Rect, streaks: [Streak], scale: Int) {
 
   for place, streak in streaks {
     ray = streak.ray
-    color = color_of(place)
+    color = picture.theme.marker_color(place)
     first = grid.place(ray.origin).center()
     last = grid.place(ray.cell(ray.length - 1)).center()
     heading = (last - first).normalize() else panic("a ray's ends are different cells")
@@ -37,7 +31,7 @@ pub fn add(edit picture: Picture, cells: Rect, streaks: [Streak], scale: Int) {
     badge = Rect.square_around(center, badge_size)
     picture.add_outline(Outline.line(tip, center, thickness, color))
     picture.add_patch(Patch { rect: badge, color })
-    picture.add_label(Label.centered("{place + 1}", badge, scale, pictures.background))
+    picture.add_label(Label.centered("{place + 1}", badge, scale, picture.theme.background))
   }
 }
 

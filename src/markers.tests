@@ -4,8 +4,8 @@ import ./samples { picture_of, streaks_of }
 
 // Whether a cell's center is inside the outline for this place in the ranking.
 fn is_outlined(picture: Picture, place: Size, cell: Cell) -> Bool {
-  outline =
-    picture.outlines.first_where(each => each.color == color_of(place)) else panic("no outline")
+  color = picture.theme.marker_color(place)
+  outline = picture.outlines.first_where(each => each.color == color) else panic("no outline")
   outline.distance_to(picture.grid.place(cell).center()) < outline.radius
 }
 
@@ -59,6 +59,7 @@ test "at a pixel a cell, an outline doesn't reach back to a number that its form
 test "badges cover neither the chart nor each other, even when rays are crowded" {
   chart = Chart { layout: each(Layout.all), first: 1, last: 2000 }
   picture = picture_of(chart, 1, top: 40)
+  colors = List.filled_by(40, place => picture.theme.marker_color(place))
   badges = picture.patches.filter(patch => colors.has(patch.color)).map(patch => patch.rect)
   expect badges.size == 40
   for badge in badges {

@@ -4,8 +4,7 @@ import ./font
 import ./geometry { Point, Rect }
 import ./grids { Grid }
 import ./inks { Color, Ink }
-
-pub const background: Color = 0x070a14
+import ./themes { Theme }
 
 pub data Patch { rect: Rect, color: Color }
 
@@ -50,6 +49,7 @@ pub data Picture {
   chart: Chart,
   grid: Grid,
   inks: List<Ink>,
+  theme: Theme,
   frame: Rect,
   outlines: List<Outline> = [],
   patches: List<Patch> = [],

@@ -3,14 +3,12 @@ import ./charts { Chart }
 import ./font
 import ./geometry { Rect }
 import ./grids { Grid }
-import ./inks { Color, Ink }
+import ./inks { Ink }
 import ./markers
 import ./pictures { Label, Patch, Picture }
 import ./ranking { Streak }
 import ./report
-
-const bright_text: Color = 0xf1f3fa
-const soft_text: Color = 0xaab4d0
+import ./themes { Theme }
 
 // These are in dots of the font.
 const line_height = 14
@@ -20,10 +18,16 @@ const margin = 20
 // The smallest cells that make the chart 1,000 pixels across, unless it has only a few numbers.
 pub fn usual_cell_size(chart: Chart) -> Int { min(1000.ceil_div(chart.cells_across()), 120) }
 
-pub fn compose(chart: Chart, take inks: List<Ink>, streaks: [Streak], cell_size: Int) -> Picture {
+pub fn compose(
+  chart: Chart,
+  take inks: List<Ink>,
+  streaks: [Streak],
+  cell_size: Int,
+  theme: Theme,
+) -> Picture {
   grid = Grid(chart.layout, cell_size)
   cells = grid.bounds(chart)
-  var picture = Picture { chart, grid, inks, frame: cells }
+  var picture = Picture { chart, grid, inks, theme, frame: cells }
 
   // The lettering grows with the chart, so that it can be read when the whole is in view.
   scale = max(2, cells.width / 500)
@@ -43,12 +47,7 @@ fn add_numbers(edit picture: Picture) {
   if scale == 0 { return }
 
   for number in chart.first..=chart.last {
-    color = match picture.inks[number - chart.first] {
-      :twin | :prime => pictures.background
-      :not_prime => soft_text
-      else => bright_text
-    }
-
+    color = picture.theme.number_color(picture.inks[number - chart.first])
     picture.add_label(
       Label.centered("{number}", picture.grid.place(chart.cell_of(number)), scale, color)
     )
@@ -62,7 +61,8 @@ fn add_title(edit picture: Picture, cells: Rect, scale: Int) {
     height: line_height * scale,
   }
 
-  picture.add_label(Label.centered(report.title(picture.chart), line, scale * 3 / 2, bright_text))
+  title = report.title(picture.chart)
+  picture.add_label(Label.centered(title, line, scale * 3 / 2, picture.theme.strong_text))
 }
 
 // Explains the inks that the chart uses, four to a line.
@@ -78,7 +78,7 @@ fn add_key(edit picture: Picture, cells: Rect, scale: Int) {
       ink = line[at]
       picture.add_patch(Patch {
         rect: Rect { left, top, width: swatch, height: swatch },
-        color: ink.color,
+        color: picture.theme.ink_color(ink),
       })
 
       picture.add_label(Label {
@@ -86,7 +86,7 @@ fn add_key(edit picture: Picture, cells: Rect, scale: Int) {
         left: left + indent,
         top,
         scale,
-        color: soft_text,
+        color: picture.theme.soft_text,
       })
     }
 
@@ -107,7 +107,7 @@ fn add_ranking(edit picture: Picture, cells: Rect, streaks: [Streak], scale: Int
   lefts = centered_columns(widths, column_gap * scale, cells)
   var top = picture.frame.bottom() + line_height * scale
   for at, row in rows {
-    color = if at == 0 { soft_text } else { markers.color_of(at - 1) }
+    color = if at == 0 { picture.theme.soft_text } else { picture.theme.marker_color(at - 1) }
     for column, text in row {
       picture.add_label(Label { text, left: lefts[column], top, scale, color })
     }

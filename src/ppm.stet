@@ -17,7 +17,7 @@ pub fn Canvas.write<E>(self, add: fn([u8]) fails E) {
 pub fn paint(picture: Picture) -> Canvas {
   frame = picture.frame
   var canvas = Canvas { frame, bytes: List.filled(3 * frame.width * frame.height, u8(0)) }
-  canvas.fill(frame, pictures.background)
+  canvas.fill(frame, picture.theme.background)
   (below, above) = pictures.ink_layers()
   for ink in below { canvas.paint_cells(picture, ink) }
   for outline in picture.outlines { canvas.paint_outline(outline) }
@@ -28,10 +28,11 @@ pub fn paint(picture: Picture) -> Canvas {
 }
 
 fn Canvas.paint_cells(edit self, picture: Picture, ink: Ink) {
+  color = picture.theme.ink_color(ink)
   picture.each_cell(ink, cell => {
     for line in 0..cell.height {
       (left, right) = picture.grid.span(cell, line)
-      for x in left..right { @set(x, cell.top + line, ink.color) }
+      for x in left..right { @set(x, cell.top + line, color) }
     }
   })
 }

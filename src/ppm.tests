@@ -4,6 +4,7 @@ import ./color_check { each_sample, expect_true_colors }
 import ./inks { Coloring }
 import ./layouts { Layout }
 import ./samples { picture_of }
+import ./themes { Theme }
 
 fn Canvas.color_at(self, x: Int, y: Int) -> Color {
   at = 3 * ((y - @frame.top) * @frame.width + x - @frame.left)
@@ -26,11 +27,11 @@ test "at the smallest size, each number is exactly one pixel of the right color"
   picture = picture_of(chart, 1)
   canvas = paint(picture)
   bounds = picture.grid.bounds(chart)
-  expect canvas.count(bounds, Ink.prime.color) == 168
-  expect canvas.count(bounds, Ink.not_prime.color) == 832
+  expect canvas.count(bounds, Ink.prime.on_dark) == 168
+  expect canvas.count(bounds, Ink.not_prime.on_dark) == 832
   for number in 1..=1000 {
     pixel = picture.grid.place(chart.cell_of(number))
-    expect (canvas.color_at(pixel.left, pixel.top) == Ink.prime.color) == by_hand.is_prime(number)
+    expect (canvas.color_at(pixel.left, pixel.top) == Ink.prime.on_dark) == by_hand.is_prime(number)
   }
 }
 
@@ -39,7 +40,7 @@ test "hexagons of any size meet with no gaps" {
   chart = Chart { layout: :hex, first: 1, last: 91 }
   picture = Picture { ..picture_of(chart, size), labels: [] }
   middle = picture.grid.place(chart.cell_of(1)).grown(2 * size)
-  expect paint(picture).count(middle, pictures.background) == 0
+  expect paint(picture).count(middle, picture.theme.background) == 0
 }
 
 test "a hexagon keeps all its pixels, whether it's painted before or after its neighbors" {
@@ -49,7 +50,7 @@ test "a hexagon keeps all its pixels, whether it's painted before or after its n
   for index in 0..7 {
     inks = List.filled_by(19, at => if at == index { ink } else { others })
     painted = paint(Picture { ..picture, inks })
-    expect painted.count(picture.grid.bounds(picture.chart), ink.color)
+    expect painted.count(picture.grid.bounds(picture.chart), ink.on_dark)
       == size * picture.grid.row_height
   }
 }
@@ -85,22 +86,22 @@ test "outlines are painted, and hide no prime" {
   picture = picture_of(chart, 1, top: 5, min_length: 20)
   canvas = paint(picture)
   cells = picture.grid.bounds(chart)
-  expect canvas.count(cells, Ink.prime.color) == 1229
+  expect canvas.count(cells, Ink.prime.on_dark) == 1229
   for outline in picture.outlines { expect canvas.count(cells, outline.color) >= 20 }
 }
 
-// Counts the pixels of primes that change when the rays are marked.
+// Counts the pixels of primes that change when the rays are marked, in each theme.
 fn hidden_pixels(chart: Chart, size: Int, top: Size, min_length: Int, coloring: Coloring) -> Int {
-  plain = picture_of(chart, size, 0, coloring)
+  theme = each(Theme.all)
+  plain = picture_of(chart, size, 0, coloring, theme: theme)
   bare = paint(plain)
-  marked = paint(picture_of(chart, size, top, coloring, min_length))
+  marked = paint(picture_of(chart, size, top, coloring, min_length, theme))
   cells = plain.grid.bounds(chart)
   var hidden = 0
   for y in cells.top..cells.bottom() {
     for x in cells.left..cells.right() {
       color = bare.color_at(x, y)
-      is_prime =
-        color == Ink.prime.color or color == Ink.twin.color or color == Ink.lone_prime.color
+      is_prime = [Ink.prime, Ink.twin, Ink.lone_prime].any(ink => color == theme.ink_color(ink))
       if is_prime and marked.color_at(x, y) != color { hidden += 1 }
     }
   }
@@ -130,7 +131,7 @@ test "an outline is painted all along its band, except over primes" {
       for x in around.left..around.right() {
         distance = outline.distance_to(vec2(F64(x) + 0.5, F64(y) + 0.5))
         under = bare.color_at(x, y)
-        shows = outline.radius <= distance <= outline.outer_radius() and under != Ink.prime.color
+        shows = outline.radius <= distance <= outline.outer_radius() and under != Ink.prime.on_dark
         expect marked.color_at(x, y) == if shows { outline.color } else { under }
       }
     }

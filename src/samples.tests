@@ -3,6 +3,7 @@ import ./inks { Coloring }
 import ./pictures { Picture }
 import ./poster
 import ./ranking { Streak }
+import ./themes { Theme }
 
 pub fn streaks_of(chart: Chart, top: Size, min_length: Int) -> List<Streak> {
   ranking.rank(chart, inks.primes_around(chart), min_length, top)
@@ -14,7 +15,8 @@ pub fn picture_of(
   top: Size = 0,
   coloring: Coloring = :primes,
   min_length: Int = 3,
+  theme: Theme = :dark,
 ) -> Picture {
   chosen = inks.choose(chart, inks.primes_around(chart), [coloring])
-  poster.compose(chart, chosen, streaks_of(chart, top, min_length), cell_size)
+  poster.compose(chart, chosen, streaks_of(chart, top, min_length), cell_size, theme)
 }

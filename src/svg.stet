@@ -14,7 +14,7 @@ pub fn write<E>(picture: Picture, add: fn([u8]) fails E) {
   Rect { left, top, width, height } = picture.frame
   add("<svg xmlns='http://www.w3.org/2000/svg' width='{width}' height='{height}'")
   add(" viewBox='{left} {top} {width} {height}' font-family='monospace'>\n")
-  add(rect_element(picture.frame, pictures.background))
+  add(rect_element(picture.frame, picture.theme.background))
   (below, above) = pictures.ink_layers()
   for ink in below { write_cells(picture, ink, add) }
   for outline in picture.outlines { add(outline_element(outline)) }
@@ -25,9 +25,10 @@ pub fn write<E>(picture: Picture, add: fn([u8]) fails E) {
 }
 
 fn write_cells<E>(picture: Picture, ink: Ink, add: fn([u8]) fails E) {
+  fill = hex(picture.theme.ink_color(ink))
   var written = 0
   each_shape(picture, ink, shape => {
-    if written % shapes_per_path == 0 { add("<path fill='{hex(ink.color)}' d='") }
+    if written % shapes_per_path == 0 { add("<path fill='{fill}' d='") }
     add(shape)
     written += 1
     if written % shapes_per_path == 0 { add("'/>\n") }

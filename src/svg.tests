@@ -5,6 +5,7 @@ import ./geometry { pixel_of }
 import ./layouts { Layout }
 import ./on_paper
 import ./samples { picture_of }
+import ./themes { Theme }
 
 fn source_of(picture: Picture) -> Text {
   var bytes = List<u8>()
@@ -42,8 +43,8 @@ test "every number is drawn once, in its own cell and color" {
   }
 
   source = source_of(picture)
-  expect corners(source, Ink.prime.color) == primes.sorted()
-  expect corners(source, Ink.not_prime.color) == others.sorted()
+  expect corners(source, Ink.prime.on_dark) == primes.sorted()
+  expect corners(source, Ink.not_prime.on_dark) == others.sorted()
   expect Set.of(primes + others).size == chart.count()
 }
 
@@ -56,18 +57,20 @@ test "an outline runs down Euler's column, under its primes" {
   (before, after) = source.cut_text(
     "M4.25 2.50L4.25 80.50A3.25 3.25 0 0 1 -2.25 80.50L-2.25 2.50A3.25 3.25 0 0 1 4.25 2.50z"
   )
-  expect after is not none and corners(before, Ink.prime.color).is_empty()
+  expect after is not none and corners(before, Ink.prime.on_dark).is_empty()
 }
 
 test "primes are drawn after every outline, at any size of cell" {
   chart = Chart { layout: each(Layout.all), first: 1, last: 400 }
   coloring = each(inks.Coloring.all)
-  lines = source_of(picture_of(chart, each(1, 5, 6, 7, 25, 120), 30, coloring)).lines()
+  theme = each(Theme.all)
+  lines =
+    source_of(picture_of(chart, each(1, 5, 6, 7, 25, 120), 30, coloring, theme: theme)).lines()
   last_outline = lines.find_last_where(line => line.contains("stroke=")) else panic("no outline")
   prime_inks: [Ink] = if coloring == :twins { [:twin, :lone_prime] } else { [:prime] }
   for ink in prime_inks {
-    expect lines.find_where(line => line.starts_with("<path fill='{hex(ink.color)}'")) is some(at)
-      and at > last_outline
+    start = "<path fill='{hex(theme.ink_color(ink))}'"
+    expect lines.find_where(line => line.starts_with(start)) is some(at) and at > last_outline
   }
 }
 
