@@ -1,8 +1,9 @@
-// Puts the ranking into words.
+// Puts the ranking, and the size of a wall, into words.
 import unicode
 import ./charts { Chart }
 import ./ranking { Streak }
 import ./sieve { Primes }
+import ./walls { Wall }
 
 pub fn text(chart: Chart, primes: Primes, min_length: Int, streaks: [Streak]) -> Text {
   var found = 0
@@ -42,3 +43,12 @@ pub fn ranking_rows(streaks: [Streak]) -> List<List<Text>> {
 }
 
 fn two_decimals(millionths: Int) -> Text { (F64(millionths) / F64(ranking.million)).to_fixed(2) }
+
+pub fn wall_size(wall: Wall, cell_size: Int) -> Text {
+  width = wall.printed_length(wall.poster.width, 1).with_commas()
+  height = wall.printed_length(wall.poster.height, 1).with_commas()
+  hundredths = wall.printed_length(cell_size, 100)
+  cell = "{(hundredths / 100).with_commas()}.{(hundredths % 100).zero_pad(2)}"
+  sheets = "{wall.across} across and {wall.down()} down on {wall.paper.name}"
+  "{sheets}: {width} × {height} mm, with cells {cell} mm wide.\n"
+}
