@@ -8,10 +8,25 @@ import ./pictures { Label, Outline, Picture }
 // Each pixel is three bytes: red, green and blue.
 pub type Canvas { frame: Rect, bytes: List<u8> }
 
-// Writes a row at a time, so that a long save can be stopped.
-pub fn Canvas.write<E>(self, add: fn([u8]) fails E) {
-  add("P6\n{@frame.width} {@frame.height}\n255\n")
-  for row in @bytes.chunks(3 * @frame.width) { add(row) }
+pub fn Canvas.write<E>(self, add: fn([u8]) fails E) { @write_piece(@frame, add) }
+
+// Whatever lies past the right or the bottom of the canvas is white. It writes a row at a time, so
+// that a long save can be stopped.
+pub fn Canvas.write_piece<E>(self, piece: Rect, add: fn([u8]) fails E) {
+  require piece.left >= @frame.left, piece.top >= @frame.top
+
+  add("P6\n{piece.width} {piece.height}\n255\n")
+  white = List.filled(3 * piece.width, u8(255))
+  painted = min(piece.right(), @frame.right()) - piece.left
+  for y in piece.top..piece.bottom() {
+    if y < @frame.bottom() and painted > 0 {
+      at = @offset_of(piece.left, y)
+      add(@bytes[at..at + 3 * painted])
+      add(white[3 * painted..])
+    } else {
+      add(white)
+    }
+  }
 }
 
 pub fn paint(picture: Picture) -> Canvas {
@@ -86,6 +101,10 @@ fn Canvas.fill(edit self, rect: Rect, color: Color) {
 fn Canvas.set(edit self, x: Int, y: Int, color: Color) {
   require @frame.left <= x < @frame.right(), @frame.top <= y < @frame.bottom()
 
-  at = 3 * ((y - @frame.top) * @frame.width + x - @frame.left)
+  at = @offset_of(x, y)
   @bytes[at..at + 3].copy_from(color.be_bytes()[1..])
+}
+
+fn Canvas.offset_of(self, x: Int, y: Int) -> Int {
+  3 * ((y - @frame.top) * @frame.width + x - @frame.left)
 }

@@ -5,6 +5,7 @@ import ./inks { Coloring }
 import ./layouts { Layout }
 import ./samples { picture_of }
 import ./themes { Theme }
+import ./walls { Paper, Wall }
 
 fn Canvas.color_at(self, x: Int, y: Int) -> Color {
   at = 3 * ((y - @frame.top) * @frame.width + x - @frame.left)
@@ -142,9 +143,14 @@ test "an outline is painted all along its band, except over primes" {
 fn read_back(picture: Picture) -> Canvas {
   var file = List<u8>()
   paint(picture).write(piece => file.extend(piece))
-  header = "P6\n{picture.frame.width} {picture.frame.height}\n255\n"
+  canvas_in(file, picture.frame)
+}
+
+fn canvas_in(file: [u8], frame: Rect) -> Canvas {
+  header = "P6\n{frame.width} {frame.height}\n255\n"
   pixels = file.strip_prefix(header) else panic("the header is wrong")
-  Canvas { frame: picture.frame, bytes: pixels }
+  expect pixels.size == 3 * frame.width * frame.height
+  Canvas { frame, bytes: pixels }
 }
 
 test "each cell has the color that the key gives for its number" {
@@ -169,4 +175,35 @@ test "every formula, number and word can be read from the pixels, dot for dot" {
       }
     }
   }
+}
+
+fn Canvas.read_piece(self, piece: Rect) -> Canvas {
+  var file = List<u8>()
+  @write_piece(piece, bytes => file.extend(bytes))
+  canvas_in(file, piece)
+}
+
+test "put together, the sheets are the poster, and white past its edge" {
+  poster = paint(picture_of(Chart { layout: :hex, first: 1, last: 200 }, 7, top: 2))
+  frame = poster.frame
+  wall = Wall { paper: each(Paper.all), across: each(1, 2, 3, 7, 20), poster: frame }
+  pieces = wall.sheets().map(sheet => poster.read_piece(sheet.piece))
+  (width, height) = (pieces[0].frame.width, pieces[0].frame.height)
+  rows = pieces.size / wall.across
+  expect wall.across * width >= frame.width and rows * height >= frame.height
+
+  for y in 0..rows * height {
+    for x in 0..wall.across * width {
+      sheet = pieces[y / height * wall.across + x / width]
+      is_on_poster = x < frame.width and y < frame.height
+      expect sheet.color_at(sheet.frame.left + x % width, sheet.frame.top + y % height)
+        == if is_on_poster { poster.color_at(frame.left + x, frame.top + y) } else { 0xffffff }
+    }
+  }
+}
+
+test "a piece that's wholly past the poster's edge is white" {
+  poster = paint(picture_of(Chart { layout: :square, first: 1, last: 9 }, 1))
+  piece = Rect { ..poster.frame, left: poster.frame.right() + each(0, 1), width: 4 }
+  expect poster.read_piece(piece).bytes.all(byte => byte == 255)
 }
