@@ -48,6 +48,20 @@ pub fn Grid.bounds(self, chart: Chart) -> Rect {
   bounds
 }
 
+// The lowest and the highest y of the cells whose rectangles overlap a window.
+pub fn Grid.rows_in(self, window: Rect) -> (Int, Int) {
+  (-(window.bottom() - 1).floor_div(@row_height), -(window.top - @tip).floor_div(@row_height))
+}
+
+// The same for x, in one row.
+pub fn Grid.columns_in(self, window: Rect, y: Int) -> (Int, Int) {
+  origin = @place(Cell { x: 0, y }).left
+  (
+    (window.left - origin).floor_div(@cell_width),
+    (window.right() - 1 - origin).floor_div(@cell_width),
+  )
+}
+
 // How far a hexagon's two points are from its left side. They have to meet the seams of the next
 // rows, and if the width is odd, rows are staggered by just under and just over half of it in turn.
 pub fn Grid.apex(self, cell: Rect) -> Int {

@@ -4,6 +4,7 @@ import ./font
 import ./geometry { Point, Rect }
 import ./grids { Grid }
 import ./inks { Color, Ink }
+import ./layouts { Cell }
 import ./themes { Theme }
 
 pub data Patch { rect: Rect, color: Color }
@@ -19,6 +20,11 @@ pub fn Label.centered(text: Str, within: Rect, scale: Int, color: Color) -> Labe
 
 pub fn Label.bounds(self) -> Rect {
   Rect { left: @left, top: @top, width: @scale * font.width(@text), height: @scale * font.height }
+}
+
+// A viewer's font may reach a little further than our own.
+pub fn Label.may_show_in(self, window: Rect) -> Bool {
+  @bounds().grown(2 * @scale).overlaps(window)
 }
 
 // A band around the line between two points, with round ends. It begins `radius` from that line.
@@ -42,6 +48,12 @@ pub fn Outline.distance_to(self, point: Point) -> F64 {
   heading = line.normalize_or_zero()
   along = (point - @from).dot(heading).clamp(0.0, line.length())
   (point - @from - heading.scale(along)).length()
+}
+
+// A long diagonal comes nowhere near most of its bounds, so this also goes by distance.
+pub fn Outline.may_show_in(self, window: Rect) -> Bool {
+  half_diagonal = F64(window.width).hypot(F64(window.height)) / 2.0
+  @bounds().overlaps(window) and @distance_to(window.center()) <= half_diagonal + @outer_radius()
 }
 
 // `inks` has one for each of the chart's numbers, and `frame` is the edge of the paper.
@@ -85,5 +97,20 @@ pub fn ink_layers() -> (List<Ink>, List<Ink>) {
 pub fn Picture.each_cell<E>(self, ink: Ink, visit: fn(Rect) fails E) {
   for index, chosen in @inks {
     if chosen == ink { visit(@grid.place(@chart.layout.cell_of(index))) }
+  }
+}
+
+// The same for the cells that overlap a window, in a time that depends on the window's size.
+pub fn Picture.each_cell_in<E>(self, window: Rect, ink: Ink, visit: fn(Rect) fails E) {
+  if window == @frame { return @each_cell(ink, visit) }
+
+  reach = @chart.outer_ring()  // No cell is further than this from the first, in x or in y.
+  (lowest, highest) = @grid.rows_in(window)
+  for y in max(lowest, -reach)..=min(highest, reach) {
+    (leftmost, rightmost) = @grid.columns_in(window, y)
+    for x in max(leftmost, -reach)..=min(rightmost, reach) {
+      number = @chart.number_at(Cell { x, y }) else continue
+      if @inks[number - @chart.first] == ink { visit(@grid.place(Cell { x, y })) }
+    }
   }
 }
