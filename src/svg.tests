@@ -6,6 +6,7 @@ import ./layouts { Layout }
 import ./on_paper
 import ./samples { picture_of }
 import ./themes { Theme }
+import ./walls { Paper }
 
 fn source_of(picture: Picture) -> Text {
   var bytes = List<u8>()
@@ -236,4 +237,121 @@ test "each formula's numbers run in the direction that's printed, inside the out
   }
 
   expect directions.size == direction_count
+}
+
+// Returns the tag that places a sheet's piece, what's drawn in the piece, and the rest of the file.
+fn sheet_parts(picture: Picture, wall: Wall, sheet: Sheet) -> (Text, Text, Text) {
+  var bytes = List<u8>()
+  write_sheet(picture, wall, sheet, piece => bytes.extend(piece))
+  lines = (bytes.utf8() else panic("SVG is text")).lines()
+  start = lines.find_last_where(line => line.starts_with("<svg")) else panic("no piece")
+  end = lines.find("</svg>") else panic("the piece doesn't end")
+  (lines[start], lines[start + 1..end].join("\n"), (lines[..start] + lines[end + 1..]).join("\n"))
+}
+
+// The color of the last shape over the middle of a pixel, or none if the paper shows.
+fn top_color(shapes: [Shape], x: Int, y: Int) -> Color? {
+  shapes.last_where(shape => shape.covers(vec2(F64(x) + 0.5, F64(y) + 0.5)))?.color
+}
+
+fn Shape.comes_near(self, window: Rect) -> Bool {
+  var bounds = Rect.square_around(@corners[0], 0)
+  for corner in @corners { bounds = bounds.union(Rect.square_around(corner, 0)) }
+  bounds.overlaps(window)
+}
+
+test "each pixel of a sheet's piece has the poster's color, and no shape is there for nothing" {
+  chart = Chart { layout: each(Layout.all), first: 1, last: 150 }
+  picture = picture_of(chart, each(1, 5, 7), 2, :divisors, theme: each(Theme.all))
+  wall = Wall { paper: :a4, across: 20, poster: picture.frame }
+  (cells, rects) = shapes_in(source_of(picture))
+  poster = rects[..1] + cells + rects[1..]
+  for sheet in wall.sheets() {
+    piece = sheet.piece
+    (own_cells, own_rects) = shapes_in(sheet_parts(picture, wall, sheet).1)
+    expect (own_cells + own_rects[1..]).all(shape => shape.comes_near(piece))
+
+    drawn = own_rects[..1] + own_cells + own_rects[1..]
+    expected = poster.filter(shape => shape.comes_near(piece))
+    for y in piece.top..piece.bottom() {
+      for x in piece.left..piece.right() {
+        expect top_color(drawn, x, y) == top_color(expected, x, y)
+      }
+    }
+  }
+}
+
+test "a sheet has every label and outline that reaches its piece, with the primes on top" {
+  chart = Chart { layout: each(Layout.all), first: 1, last: 150 }
+  picture = picture_of(chart, 30, top: 9)
+  wall = Wall { paper: :letter, across: each(1, 3, 11), poster: picture.frame }
+  for sheet in wall.sheets() {
+    lines = sheet_parts(picture, wall, sheet).1.lines()
+    for label in picture.labels {
+      is_drawn = lines.has(text_element(label).trim())
+      if label.bounds().overlaps(sheet.piece) { expect is_drawn }
+      if not label.bounds().grown(10).overlaps(sheet.piece) { expect not is_drawn }
+    }
+
+    primes = lines.find_where(line => line.starts_with("<path fill='{hex(Ink.prime.on_dark)}'"))
+    for outline in picture.outlines {
+      at = lines.find(outline_element(outline).trim())
+      expect (at is not none) == outline.may_show_in(sheet.piece)
+      if at is some(under) and primes is some(over) { expect under < over }
+    }
+  }
+}
+
+test "a sheet is the paper's size, with its piece, trim marks and label inside the margins" {
+  (paper, width, height) = each(
+    (Paper.a4, 210.0, 297.0),
+    (Paper.a3, 297.0, 420.0),
+    (Paper.a0, 841.0, 1189.0),
+    (Paper.letter, 215.9, 279.4),
+  )
+
+  picture = picture_of(Chart { layout: :square, first: 1, last: 400 }, 25, top: 1)
+  wall = Wall { paper, across: each(1, 4), poster: picture.frame }
+  for sheet in wall.sheets() {
+    (tag, _, around) = sheet_parts(picture, wall, sheet)
+    [root, style, white, marks, label, "</svg>"] = around.lines() else panic("something's amiss")
+    expect root.contains("width='{width}mm' height='{height}mm' viewBox='0 0 {width} {height}'")
+    expect style.contains("@page \{ size: {width}mm {height}mm; margin: 0 }")
+    expect white == "<rect x='0' y='0' width='{width}' height='{height}' fill='#ffffff'/>"
+
+    piece = sheet.piece
+    expect attribute(tag, "viewBox") == "{piece.left} {piece.top} {piece.width} {piece.height}"
+    expect attribute(tag, "x") == attribute(tag, "y") == "10"
+    (right, bottom) = (width - 10.0, 10.0 + number_in(attribute(tag, "height")))
+    pixel = (width - 20.0) / F64(piece.width)
+    expect (10.0 + number_in(attribute(tag, "width")) - right).abs() < 1e-9
+    expect (10.0 + F64(piece.height) * pixel - bottom).abs() < 1e-9
+    expect bottom <= height - 10.0 + 1e-9 < bottom + pixel
+
+    // Each mark is in line with an edge, and clear of the piece and of the paper's outer 5 mm.
+    ends = attribute(marks, "d")[1..].split_in(ascii_set("ML")).map(end => {
+      [x, y] = end.words().map(word => number_in(word)) else panic("not a point")
+      vec2(x, y)
+    })
+
+    for corner in [vec2(10.0, 10.0), vec2(right, 10.0), vec2(10.0, bottom), vec2(right, bottom)] {
+      near = ends.filter(end => (end - corner).length() < 5.0)
+      expect near.count(end => (end.x - corner.x).abs() < 0.01) == 2
+      expect near.count(end => (end.y - corner.y).abs() < 0.01) == 2
+    }
+
+    expect ends.size == 16
+    for end in ends {
+      expect 5.1 <= end.x <= width - 5.1 and 5.1 <= end.y <= height - 5.1
+      expect not (9.9 < end.x < right + 0.1 and 9.9 < end.y < bottom + 0.1)
+    }
+
+    rows = wall.sheets().size / wall.across
+    expect label.ends_with(
+      ">row {sheet.row} of {rows}, column {sheet.column} of {wall.across}</text>"
+    )
+    (baseline, size) = (number_in(attribute(label, "y")), number_in(attribute(label, "font-size")))
+    expect baseline - size >= 5.0 and baseline + size / 2.0 <= 10.0
+    expect 10.0 < number_in(attribute(label, "x")) < 20.0
+  }
 }
