@@ -1,0 +1,121 @@
+// Saves a set of files in one folder, all or none.
+//
+// The new files are first written in a hidden folder. Then all the old ones move out, before any
+// new one moves in, so that not even a run that's killed outright leaves some of each.
+import file_details
+import io
+import sockets
+import unix { SignalKind }
+
+// `fill` writes the file at an index in `names`. A failure names the file that couldn't be saved.
+// After Ctrl-C, this leaves the old set or the new one, and then ends the program.
+pub fn save(folder: Path, names: [Text], fill: fn(Int, fn([u8]) fails io.Error) fails io.Error) {
+  require not names.is_empty()
+
+  hidden: Path = "{folder}/.saving~{Random.below(1 << 48).hex(12)}"
+  set = FileSet { folder, hidden, names }
+
+  // Runs take turns, or they could shuffle their sets together.
+  _lock = set.blaming(0, () => lock(folder))
+
+  // A signal only goes in a queue, so that a second Ctrl-C can't cut the cleanup short.
+  sockets.receive_signals([:int, :term, :hup], signals => {
+    var received: SignalKind? = none
+    set.save((at, add) => {
+      fill(at, bytes => {
+        received = signals.next(wait: 0s)
+        if received is not none { fail io.error(folder, :canceled) }
+        add(bytes)
+      })
+    }) catch e {
+      if received is none { fail e }
+    }
+
+    if (received else signals.next(wait: 0s)) is some(signal) { Signals.exit_with_signal(signal) }
+  })
+}
+
+// Returns none on a disk that has no locks.
+fn lock(folder: Path) -> io.Lock? {
+  io.lock("{folder}/") catch io.Error { reason: :unsupported, .. } { none }
+}
+
+type FileSet { folder: Path, hidden: Path, names: [Text] }
+
+fn FileSet.place(self, at: Int) -> Path { "{@folder}/{@names[at]}" }
+fn FileSet.draft(self, at: Int) -> Path { "{@hidden}/{at}.new" }
+fn FileSet.backup(self, at: Int) -> Path { "{@hidden}/{@names[at]}" }
+
+// Names one of the set's files in a failure, since the hidden ones mean nothing to the user.
+fn FileSet.blaming<R>(self, at: Int, step: fn() -> R fails io.Error) -> R {
+  step() catch e { fail io.error(@place(at), e.reason) }
+}
+
+fn FileSet.each_file(self, step: fn(Int) fails io.Error) {
+  for at in 0..@names.size { @blaming(at, () => step(at)) }
+}
+
+fn FileSet.save(self, fill: fn(Int, fn([u8]) fails io.Error) fails io.Error) {
+  @each_file(at => { _ = has_old_file(@place(at)) })  // Most failures are found before any work.
+  {
+    @blaming(0, () => file_details.make_folder(@hidden, 0o700))
+    @each_file(at => io.stage_with(@place(at), @draft(at), add => fill(at, add)))
+  } catch e {
+    @remove_hidden()
+    fail e
+  }
+
+  @swap() catch e {
+    @swap_back() catch _ {
+      Log.line("primewall: any old files that couldn't be put back are in {@hidden}")
+      fail e
+    }
+
+    @remove_hidden()
+    fail e
+  }
+
+  @remove_hidden()
+}
+
+// Fails if the name is taken by anything but a plain file that this user may write.
+fn has_old_file(path: Path) -> Bool {
+  found = io.stat_no_follow(path) else return false
+  match found.kind {
+    :file => _ = io.open_to_write(path, create: false, durable: false)
+    :folder => fail io.error(path, :is_folder)
+    else => fail io.error(path, :not_file)
+  }
+
+  true
+}
+
+fn FileSet.swap(self) {
+  @each_file(at => {
+    if has_old_file(@place(at)) { io.rename(@place(at), @backup(at), durable: false) }
+  })
+
+  @blaming(0, () => io.sync_all([@hidden, @folder]))
+  @each_file(at => io.rename(@draft(at), @place(at), durable: false))
+  @blaming(0, () => io.sync(@folder))
+}
+
+// This goes by what's on the disk, since a move that failed may still have been made. The old files
+// go back even if the disk can no longer sync.
+fn FileSet.swap_back(self) {
+  @each_file(at => {
+    if not io.exists(@draft(at)) { io.remove(@place(at), durable: false) }
+  })
+
+  io.sync(@folder) catch _ {}
+  @each_file(at => {
+    if io.exists(@backup(at)) { io.rename(@backup(at), @place(at), durable: false) }
+  })
+
+  io.sync(@folder) catch _ {}
+}
+
+// The set is whole by now, old or new, so a failure here doesn't change how the save ends.
+fn FileSet.remove_hidden(self) {
+  io.remove_tree(@hidden, durable: false) catch e { Log.line("primewall: couldn't remove {e}") }
+}
