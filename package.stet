@@ -2,5 +2,7 @@ stet 55 sha384:26ddffcae810c9e652173bd82c143449b901fbec22662ef3d37be99e9c436ea6b
 
 // All that this program may access. If its code needs more, stet check says what to add.
 limits src/main.stet
-  may edit $--out
+  // Sheets go beside --out, and a limit can't name the folder that an option's file is in.
+  may edit anything
   may read /dev/stdout  // only to see whether --out is the same file
+  only src/main, src/file_sets may use files

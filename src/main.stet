@@ -1,9 +1,10 @@
-// The command line. Only this module reads arguments or writes anything.
+// The command line. Only this module reads arguments, and only it and file_sets write anything.
 import cli
 import io
 import sockets
 import tasks
 import ./charts { Chart }
+import ./file_sets
 import ./inks { Coloring }
 import ./layouts { Layout }
 import ./pictures { Picture }
@@ -14,6 +15,7 @@ import ./rays
 import ./report
 import ./svg
 import ./themes { Theme }
+import ./walls { Across, Paper, Wall }
 
 // Any wider, and a picture's pixels might not fit in a list. Memory runs out long before that.
 const widest_chart = 1 << 22
@@ -26,11 +28,14 @@ type Count = Int where it >= 1
 type MinLength = Int where it >= rays.shortest_ray
 type CellSize = Int where it >= 1
 type Format = svg | ppm
+type TooManyRows { rows: Int }
 
 // Winds whole numbers into a spiral or a triangle, and prints the formulas of the straight rays
 // that are most surprisingly rich in primes. With --out, it also draws the chart.
 // Without --format, a name with a dot after its last slash (or anywhere, if it has no slash)
 // must end in .svg or .ppm, in capitals or small letters. A name with no such dot gets an SVG.
+// With --paper, --out wall.svg saves wall-r01-c01.svg and so on, by row and column. The name must
+// then end in .svg or .ppm, even with --format.
 data Options {
   start: Start = 1,           // the first number
   count: Count = 1_000_000,   // how many numbers
@@ -38,11 +43,15 @@ data Options {
   min_length: MinLength?,     // the shortest ray to rank, or else half the rings or rows
   top: Size = 5,              // how many rays to rank
   out: cli.FileOrDash?,       // where to save the picture
-  format: Format?,            // the picture's format, which lets it have any name
+  format: Format?,            // the picture's format, whatever its name says
   colorings: List<Coloring>,  // what to color by, or else primes; repeat it to combine them
   cell_size: CellSize?,       // the width of a cell, or else one that suits the count
-  theme: Theme = :dark,       // the colors: for a screen, or for white paper
-} where count - 1 <= charts.largest_number - start, "the range goes past 9,223,372,036,854,775,804"
+  paper: Paper?,              // cut the picture into sheets of this size
+  across: Across?,            // how many sheets go side by side, from 1 to 20, or else 1
+  theme: Theme?,              // the colors, or else light with --paper and dark without
+}
+  where count - 1 <= charts.largest_number - start, "the range goes past 9,223,372,036,854,775,804",
+    across is none or paper is not none, "--across needs --paper"
 
 Options is cli.Cli {
   start as "-s --start N",
@@ -54,16 +63,26 @@ Options is cli.Cli {
   format as "-f --format",
   colorings as "-c --color",
   cell_size as "--cell-size PIXELS",
+  paper as "--paper",
+  across as "--across N",
   theme as "--theme"
 }
 
-// Returns none if the picture's name has an ending that promises some other format.
+// Returns none if the picture's name has an ending that promises some other format, or if sheets
+// are to be named after one that promises none.
 fn Options.picture_format(self) -> Format? {
-  claim (result is none) == @has_misleading_name()
+  claim (result is none) == (@has_misleading_name() or @has_no_ending_for_sheets())
 
-  if @format is some(chosen) { return chosen }
-  out = @out else return :svg
-  format_named(out.text())
+  out = @out else return @format else :svg
+  if @paper is not none and format_by_ending(out.text()) is none { return none }
+  @format else format_named(out.text())
+}
+
+spec fn Options.has_no_ending_for_sheets(self) -> Bool {
+  @paper is not none
+    and @out is some(out)
+    and not out.text().lower_ascii().ends_with(".svg")
+    and not out.text().lower_ascii().ends_with(".ppm")
 }
 
 spec fn Options.has_misleading_name(self) -> Bool {
@@ -80,17 +99,20 @@ spec fn misleads(name: Str) -> Bool {
 fn format_named(name: Str) -> Format? {
   claim (result is none) == misleads(name)
 
-  lowered = name.lower_ascii()
-  if lowered.ends_with(".ppm") { return :ppm }
-  if lowered.ends_with(".svg") { return :svg }
+  if format_by_ending(name) is some(format) { return format }
 
   file_name = name.cut_last('/').1 else name
   if file_name.has('.') { none } else { :svg }
 }
 
+fn format_by_ending(name: Str) -> Format? {
+  lowered = name.lower_ascii()
+  if lowered.ends_with(".ppm") { :ppm } else if lowered.ends_with(".svg") { :svg } else { none }
+}
+
 // Standard output has many names, such as /dev/fd/1 and the file that it's redirected to.
-fn is_standard_output(out: cli.FileOrDash) -> Bool {
-  path = out.path() else return true
+fn is_standard_output(out: Path?) -> Bool {
+  path = out else return true
   io.is_same_file(path, "/dev/stdout")
 }
 
@@ -125,46 +147,85 @@ fn write_picture(picture: Picture, format: Format, out: Path?) {
   }
 }
 
+// Returns whether one of the sheets has replaced the file that standard output goes to.
+fn save_sheets(picture: Picture, wall: Wall, format: Format, out: cli.FileOrDash) -> Bool {
+  file = out.file() else panic("a name with no ending was refused")
+  folder: Path = "{file.setting().parent_folder()}"
+  poster_name = file.text().cut_last('/').1 else file.text()
+  sheets = wall.sheets()
+  names = sheets.map(sheet => sheet.file_name(poster_name))
+  is_printed = names.any(name => is_standard_output("{folder}/{name}"))
+  match format {
+    :svg =>
+      file_sets.save(folder, names, (at, add) => svg.write_sheet(picture, wall, sheets[at], add))
+    :ppm => {
+      canvas = ppm.paint(picture)
+      file_sets.save(folder, names, (at, add) => canvas.write_piece(sheets[at].piece, add))
+    }
+  }
+
+  is_printed
+}
+
 fn run(options: Options, chart: Chart, cell_size: Int, format: Format) {
   primes = inks.primes_around(chart)
   min_length = options.min_length else max(chart.outer_ring().ceil_div(2), rays.shortest_ray)
   streaks = ranking.rank(chart, primes, min_length, options.top)
-  words = report.text(chart, primes, min_length, streaks)
+  var words = report.text(chart, primes, min_length, streaks), is_printed = false
 
-  if options.out is some(out) {
-    is_printed = is_standard_output(out)  // This comes first, since a save replaces the file.
+  if options.out is not none or options.paper is not none {
+    theme = options.theme else if options.paper is none { Theme.dark } else { Theme.light }
     chosen = inks.choose(chart, primes, options.colorings)
-    picture = poster.compose(chart, chosen, streaks, cell_size, options.theme)
-    write_picture(picture, format, out.path())
-
-    // The ranking mustn't end up inside a picture that's printed.
-    if is_printed { return write_stderr(words) }
+    picture = poster.compose(chart, chosen, streaks, cell_size, theme)
+    if options.paper is some(paper) {
+      wall = Wall { paper, across: options.across else 1, poster: picture.frame }
+      if wall.down() > walls.most_rows { fail TooManyRows { rows: wall.down() } }
+      words.add("\n{report.wall_size(wall, cell_size)}")
+      if options.out is some(out) { is_printed = save_sheets(picture, wall, format, out) }
+    } else if options.out is some(out) {
+      // This comes first, since a save replaces the file.
+      is_printed = is_standard_output(out.path())
+      write_picture(picture, format, out.path())
+    }
   }
 
-  io.with_stdout(add => add(words))
+  // The ranking mustn't end up inside a picture that's printed.
+  if is_printed { write_stderr(words) } else { io.with_stdout(add => add(words)) }
 }
+
+fn refuse(reason: LogLine) -> u8 { cli.report(cli.invalid("primewall", reason)) }
 
 fn main() -> u8 {
   // A name that misleads is refused before `run`, which alone touches a file.
   claim never uses files except [run]
   claim every cli.read<Options>(_, _, _, _, _) returned given {
-    if given.has_misleading_name() { run never called }
+    if given.has_misleading_name() or given.has_no_ending_for_sheets() { run never called }
   }
 
   options = cli.read<Options>("primewall") catch e { return cli.report(e) }
-  format = options.picture_format() else return cli.report(
-    cli.invalid("primewall", "--out must end in .svg or .ppm, or else choose a --format")
+  format = options.picture_format() else return refuse(
+    if options.paper is none {
+      "--out must end in .svg or .ppm, or else choose a --format"
+    } else {
+      "with --paper, --out must end in .svg or .ppm"
+    }
   )
 
   last = options.start + (options.count - 1)
   chart = Chart { layout: options.layout, first: options.start, last }
   cell_size = options.cell_size else poster.usual_cell_size(chart)
   if cell_size > widest_chart / chart.cells_across() {
-    return cli.report(
-      cli.invalid("primewall", "the chart would be over {widest_chart} pixels wide")
-    )
+    return refuse("the chart would be over {widest_chart} pixels wide")
   }
 
-  run(options, chart, cell_size, format) catch e { return io.report(1, "primewall: {e}") }
+  run(options, chart, cell_size, format) catch e {
+    return match e {
+      io.Error(reason) => io.report(1, "primewall: {reason}")
+      TooManyRows(wall) => refuse(
+        "the poster would need {wall.rows.with_commas()} rows of sheets, and {walls.most_rows} is the most"
+      )
+    }
+  }
+
   0
 }

@@ -271,3 +271,156 @@ test "the picture is dark unless --theme says light, and the text is the same" w
     expect read_file_bytes("white.ppm") is some(saved) and saved.last() == u8(paper)
   })
 }
+
+fn saved_text(name: Str) -> Text { scenarios.read_file(name) else panic("it wasn't saved") }
+
+test "a million numbers go on nine sheets, named by row and column" with scenarios {
+  with_tool(() => {
+    expect run_command("--paper a4 --across 3 --out wall.svg") == CommandResult {
+      stdout: """
+        1 to 1,000,000 in a square spiral: 78,498 of 1,000,000 prime.
+        The richest rays of at least 250 cells:
+
+        #  Formula               n         Direction   Primes      Richness      Surprise
+        1  4n² + 158n + 1601     0 to 480  up-right    272 of 481  6.71 × usual  36.34
+        2  4n² + 162n + 1681     0 to 479  down-left   270 of 480  6.67 × usual  36.09
+        3  4n² + 648n + 26407    0 to 418  up-left     227 of 419  6.74 × usual  33.30
+        4  4n² + 228n + 3307     0 to 471  down-right  235 of 472  5.96 × usual  31.16
+        5  4n² + 1596n + 158803  0 to 300  down-right  163 of 301  7.05 × usual  29.08
+
+        3 across and 3 down on a4: 570 × 711 mm, with cells 0.49 mm wide.
+
+        """,
+    }
+
+    expect file_names().size == 9
+    for row in 1..=3 {
+      for column in 1..=3 {
+        expect saved_text("wall-r0{row}-c0{column}.svg")
+          .contains(">row {row} of 3, column {column} of 3<")
+      }
+    }
+  })
+}
+
+test "one sheet is numbered too, and keeps the name's capitals" with scenarios {
+  with_tool(() => {
+    size = "1 across and 1 down on letter: 196 × 149 mm, with cells 2.30 mm wide."
+    expect run_command("{euler} --paper letter --out Euler.SVG")
+      == CommandResult { stdout: "{euler_report}\n{size}\n" }
+    expect file_names() == ["Euler-r01-c01.SVG"]
+  })
+}
+
+test "without --out, the wall's size is printed and nothing is saved" with scenarios {
+  with_tool(() => {
+    expect run_command("--layout hex --count 331 --top 2 --cell-size 44 --paper a3 --across 4")
+      == CommandResult {
+        stdout: """
+          1 to 331 in a hexagonal spiral: 67 of 331 prime.
+          The richest rays of at least 5 cells:
+
+          #  Formula         n        Direction  Primes   Richness      Surprise
+          1  3n² + 3n + 1    0 to 10  right      7 of 11  2.76 × usual  2.81
+          2  3n² + 13n + 13  0 to 8   down-left  6 of 9   2.82 × usual  2.66
+
+          4 across and 3 down on a3: 1,107 × 1,197 mm, with cells 46.70 mm wide.
+
+          """,
+      }
+
+    expect file_names().is_empty()
+  })
+}
+
+test "PPM sheets are just their pieces, and a sheet outside the set stays" with scenarios {
+  with_tool(() => {
+    scenarios.write_file("term.2/wall.v2-r03-c01.ppm", "old\n")
+    options =
+      "--count 400 --top 1 --color divisors --color twins --paper a0 --across 2 --theme dark"
+    expect run_command("{options} --out term.2/wall.v2.ppm") == CommandResult {
+      stdout: """
+        1 to 400 in a square spiral: 78 of 400 prime.
+        The richest rays of at least 5 cells:
+
+        #  Formula         n       Direction  Primes  Richness      Surprise
+        1  4n² + 24n + 43  0 to 6  up-left    6 of 7  4.13 × usual  3.77
+
+        2 across and 2 down on a0: 1,642 × 1,897 mm, with cells 73.39 mm wide.
+
+        """,
+    }
+
+    expect file_names().size == 5 and saved_text("term.2/wall.v2-r03-c01.ppm") == "old\n"
+    for place in ["r01-c01", "r01-c02", "r02-c01", "r02-c02"] {
+      expect read_file_bytes("term.2/wall.v2-{place}.ppm") is some(saved)
+        and saved.starts_with("P6\n537 764\n255\n")
+    }
+  })
+}
+
+test "each file has its own piece, in --format, and light unless --theme says dark" with scenarios {
+  (option, theme) = each(("", Theme.light), ("--theme dark", Theme.dark))
+  picture = samples.picture_of(Chart { layout: :hex, first: 1, last: 100 }, 7, 5, theme: theme)
+  wall = Wall { paper: :a3, across: 3, poster: picture.frame }
+  with_tool(() => {
+    options = "-n 100 -l hex --cell-size 7 --paper a3 --across 3 {option}"
+    expect run_command("{options} --format svg --out a.ppm").exit_code == 0
+    expect run_command("{options} --format ppm --out .svg").exit_code == 0
+    expect file_names().size == 2 * wall.sheets().size
+    for sheet in wall.sheets() {
+      var as_svg = List<u8>(), as_ppm = List<u8>()
+      svg.write_sheet(picture, wall, sheet, bytes => as_svg.extend(bytes))
+      ppm.paint(picture).write_piece(sheet.piece, bytes => as_ppm.extend(bytes))
+      expect read_file_bytes("a-r0{sheet.row}-c0{sheet.column}.ppm") == as_svg
+      expect read_file_bytes("-r0{sheet.row}-c0{sheet.column}.svg") == as_ppm
+    }
+  })
+}
+
+test "wrong options for sheets are refused, and no file is made" with scenarios {
+  with_tool(() => {
+    for name in ["-", "wall", "wall.png", "wall.svg/", "a.svg/wall", "svg"] {
+      for format in ["", "--format svg"] {
+        expect run_command("--count 100 --paper a4 {format} --out {name}")
+          == refusal("with --paper, --out must end in .svg or .ppm")
+      }
+    }
+
+    expect run_command("--across 1 --out wall.svg") == refusal("--across needs --paper")
+    for across in [0, 21] {
+      expect run_command("--paper a4 --across {across} --out wall.svg")
+        == refusal("--across must be 1 to 20")
+    }
+
+    tall = "--count 40000 --min-length 3 --top 700 --paper a4 --across 20"
+    too_tall = refusal("the poster would need 110 rows of sheets, and 99 is the most")
+    expect run_command("{tall} --out tall.svg") == too_tall and run_command(tall) == too_tall
+    expect file_names().is_empty()
+  })
+}
+
+test "a sheet that can't be written is named, and none is saved" with scenarios {
+  with_tool(() => {
+    scenarios.write_file("wall-r01-c01.svg", "old\n")
+    scenarios.write_file("wall-r02-c02.svg/keep", "x\n")
+    expect run_command("--count 100 --paper a4 --across 2 --out wall.svg") == CommandResult {
+      exit_code: 1,
+      stderr: "primewall: \"./wall-r02-c02.svg\": it's a folder\n",
+    }
+
+    expect run_command("--count 100 --paper a4 --out missing/wall.svg") == CommandResult {
+      exit_code: 1,
+      stderr: "primewall: \"missing/wall-r01-c01.svg\": no such file or folder\n",
+    }
+
+    expect file_names().size == 2 and saved_text("wall-r01-c01.svg") == "old\n"
+  })
+}
+
+test "--help lists the options for sheets" with scenarios {
+  with_tool(() => {
+    help = run_command("--help").stdout
+    expect ["--paper", "letter", "--across", "--theme", "light"].all(word => help.contains(word))
+  })
+}

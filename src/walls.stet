@@ -27,6 +27,12 @@ pub data Wall { paper: Paper, across: Across, poster: Rect }
 // Rows and columns count from 1. `piece` is in the poster's pixels, and may reach past its edge.
 pub data Sheet { row: Int, column: Int, piece: Rect }
 
+// Puts the row and the column before the name's last dot, as in wall-r01-c02.svg.
+pub fn Sheet.file_name(self, poster_name: Str) -> Text {
+  (stem, some(ending)) = poster_name.cut_last('.') else panic("a name with no ending was refused")
+  "{stem}-r{@row.zero_pad(2)}-c{@column.zero_pad(2)}.{ending}"
+}
+
 pub fn Wall.piece_width(self) -> Int { @poster.width.ceil_div(@across) }
 
 pub fn Wall.piece_height(self) -> Int {
