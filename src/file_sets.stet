@@ -5,6 +5,7 @@
 import file_details
 import io
 import sockets
+import tasks
 import unix { SignalKind }
 
 // `fill` writes the file at an index in `names`. A failure names the file that couldn't be saved.
@@ -31,7 +32,10 @@ pub fn save(folder: Path, names: [Text], fill: fn(Int, fn([u8]) fails io.Error) 
       if received is none { fail e }
     }
 
-    if (received else signals.next(wait: 0s)) is some(signal) { Signals.exit_with_signal(signal) }
+    if (received else signals.next(wait: 0s)) is some(signal) {
+      Signals.exit_with_signal(signal)  // This only says how the program is to end.
+      tasks.quit(signal.exit_code())
+    }
   })
 }
 

@@ -47,7 +47,7 @@ data Options {
   colorings: List<Coloring>,  // what to color by, or else primes; repeat it to combine them
   cell_size: CellSize?,       // the width of a cell, or else one that suits the count
   paper: Paper?,              // cut the picture into sheets of this size
-  across: Across?,            // how many sheets go side by side, from 1 to 20, or else 1
+  across: Across?,            // how many sheets go side by side, or else 1
   theme: Theme?,              // the colors, or else light with --paper and dark without
 }
   where count - 1 <= charts.largest_number - start, "the range goes past 9,223,372,036,854,775,804",

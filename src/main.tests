@@ -424,3 +424,54 @@ test "--help lists the options for sheets" with scenarios {
     expect ["--paper", "letter", "--across", "--theme", "light"].all(word => help.contains(word))
   })
 }
+
+// Everything in the folder `term`, even a hidden folder, with each file's contents.
+fn term_files() -> List<(Text, List<u8>)> {
+  names = scenarios.main_host().run_function(() => {
+    io.list_names("term") catch _ { panic("it can't be listed") }
+  })
+
+  names.map(name => ("term/{name}", read_file_bytes("term/{name}") else []))
+}
+
+const small_wall = "--count 9 --cell-size 1 --top 0 --paper a4 --across 3"
+
+test "whenever signals come, they leave the old sheets or the new ones, and no other file"
+    with scenarios {
+  command = "{small_wall} --out term/wall.{each(Format.all)}"
+  signal = each(SignalKind.int, SignalKind.term, SignalKind.hup)
+  with_tool(() => {
+    scenarios.write_file("term/notes.txt", "old")
+    expect run_command(command).exit_code == 0
+    new_set = term_files()
+    old_set = new_set.map(((name, _)) => (name, copy "old".bytes))
+    var outcomes = Set<Bool>()
+
+    // Each sync now takes a second, so the first signal comes after each of them in turn.
+    scenarios.set_disk_fault(:slow(1s))
+    for seconds in 0..20 {
+      for (name, contents) in old_set { scenarios.write_file(name, contents) }
+      running = scenarios.start_command(command)
+      scenarios.wait(1s * seconds + 500ms)
+      if running.exit_code() is not none { break }
+
+      running.signal(signal)
+      scenarios.wait(300ms)
+      if running.exit_code() is none { running.signal(:int) }
+      expect running.wait_for_exit(30s) is some(code) and code > 128
+      expect running.stdout() == "" and (term_files() == old_set or term_files() == new_set)
+      outcomes.add(term_files() == new_set)
+    }
+
+    expect outcomes.size == 2
+  })
+}
+
+test "two runs at once leave one run's sheets" with scenarios {
+  with_tool(() => {
+    scenarios.check_concurrent(
+      "{small_wall} --out wall.svg",
+      "{small_wall} --theme dark --out wall.svg",
+    )
+  })
+}
