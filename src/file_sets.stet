@@ -8,6 +8,9 @@ import sockets
 import tasks
 import unix { SignalKind }
 
+// Asking for a signal takes longer than writing one of an SVG's shapes.
+const bytes_between_checks = 1 << 16
+
 // `fill` writes the file at an index in `names`. A failure names the file that couldn't be saved.
 // After Ctrl-C, this leaves the old set or the new one, and then ends the program.
 pub fn save(folder: Path, names: [Text], fill: fn(Int, fn([u8]) fails io.Error) fails io.Error) {
@@ -23,9 +26,15 @@ pub fn save(folder: Path, names: [Text], fill: fn(Int, fn([u8]) fails io.Error) 
   sockets.receive_signals([:int, :term, :hup], signals => {
     var received: SignalKind? = none
     set.save((at, add) => {
+      var unchecked = bytes_between_checks
       fill(at, bytes => {
-        received = signals.next(wait: 0s)
-        if received is not none { fail io.error(folder, :canceled) }
+        if unchecked >= bytes_between_checks {
+          received = signals.next(wait: 0s)
+          if received is not none { fail io.error(folder, :canceled) }
+          unchecked = 0
+        }
+
+        unchecked += bytes.size
         add(bytes)
       })
     }) catch e {
