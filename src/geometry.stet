@@ -7,6 +7,10 @@ pub data Rect { left: Int, top: Int, width: Int, height: Int }
 pub fn Rect.right(self) -> Int { @left + @width }
 pub fn Rect.bottom(self) -> Int { @top + @height }
 
+pub spec fn Rect.holds(self, x: Int, y: Int) -> Bool {
+  @left <= x < @left + @width and @top <= y < @top + @height
+}
+
 pub fn Rect.grown(self, margin: Int) -> Rect {
   Rect {
     left: @left - margin,

@@ -62,6 +62,21 @@ pub fn Grid.columns_in(self, window: Rect, y: Int) -> (Int, Int) {
   )
 }
 
+pub proof fn window_misses_no_cell(grid: Grid, window: Rect, cell: Cell) {
+  require grid.is_sound()
+  claim if grid.place(cell).overlaps(window) returns is_in_window
+      and grid.rows_in(window) returns rows
+      and grid.columns_in(window, cell.y) returns columns {
+    is_in_window == (rows.0 <= cell.y <= rows.1 and columns.0 <= cell.x <= columns.1)
+  }
+
+  spec origin = if grid.leans { (cell.y * grid.cell_width).floor_div(2) } else { 0 }
+  compare_quotient(window.top + window.height - 1, grid.row_height, -cell.y)
+  compare_quotient(window.top - grid.tip, grid.row_height, -cell.y)
+  compare_quotient(window.left - origin, grid.cell_width, cell.x)
+  compare_quotient(window.left + window.width - 1 - origin, grid.cell_width, cell.x)
+}
+
 // How far a hexagon's two points are from its left side. They have to meet the seams of the next
 // rows, and if the width is odd, rows are staggered by just under and just over half of it in turn.
 pub fn Grid.apex(self, cell: Rect) -> Int {

@@ -149,6 +149,8 @@ fn write_picture(picture: Picture, format: Format, out: Path?) {
 
 // Returns whether one of the sheets has replaced the file that standard output goes to.
 fn save_sheets(picture: Picture, wall: Wall, format: Format, out: cli.FileOrDash) -> Bool {
+  proved require wall.down() <= 99
+
   file = out.file() else panic("a name with no ending was refused")
   folder: Path = "{file.setting().parent_folder()}"
   poster_name = file.text().cut_last('/').1 else file.text()

@@ -33,16 +33,39 @@ pub fn Sheet.file_name(self, poster_name: Str) -> Text {
   "{stem}-r{@row.zero_pad(2)}-c{@column.zero_pad(2)}.{ending}"
 }
 
-pub fn Wall.piece_width(self) -> Int { @poster.width.ceil_div(@across) }
+pub fn Wall.piece_width(self) -> Int {
+  claim result >= 1 and (result - 1) * @across < @poster.width <= result * @across
+
+  @poster.width.ceil_div(@across)
+}
 
 pub fn Wall.piece_height(self) -> Int {
+  // It fits between two margins of 10 mm, and one more pixel wouldn't.
+  claim result >= 1
+  claim result * (@paper.width - 200) <= @piece_width() * (@paper.height - 200)
+  claim (result + 1) * (@paper.width - 200) > @piece_width() * (@paper.height - 200)
+
   @piece_width() * @paper.inner_height() / @paper.inner_width()
 }
 
-pub fn Wall.down(self) -> Int { @poster.height.ceil_div(@piece_height()) }
+pub fn Wall.down(self) -> Int {
+  claim result >= 1 and (result - 1) * @piece_height() < @poster.height <= result * @piece_height()
+
+  @poster.height.ceil_div(@piece_height())
+}
 
 // Returns the sheets in reading order.
 pub fn Wall.sheets(self) -> List<Sheet> {
+  claim result.size == @down() * @across
+  claim every sheet in result {
+    1 <= sheet.row <= @down()
+      and 1 <= sheet.column <= @across
+      and sheet.piece.width == @piece_width()
+      and sheet.piece.height == @piece_height()
+      and sheet.piece.left == @poster.left + (sheet.column - 1) * @piece_width()
+      and sheet.piece.top == @poster.top + (sheet.row - 1) * @piece_height()
+  }
+
   List.filled_by(@down() * @across, at => @sheet(at / @across + 1, at % @across + 1))
 }
 
@@ -53,8 +76,30 @@ fn Wall.sheet(self, row: Int, column: Int) -> Sheet {
   Sheet { row, column, piece: Rect { left, top, width, height } }
 }
 
+pub proof fn no_pixel_is_missing(wall: Wall, x: Int, y: Int) {
+  require wall.poster.holds(x, y)
+  claim any sheet in wall.sheets() { sheet.piece.holds(x, y) }
+
+  spec row = (y - wall.poster.top) / wall.piece_height()
+  spec column = (x - wall.poster.left) / wall.piece_width()
+  prove 0 <= row < wall.down() and 0 <= column < wall.across
+  spec at = row * wall.across + column
+  prove 0 <= at < wall.sheets().size and at / wall.across == row and at % wall.across == column
+  prove wall.sheets()[at].piece.holds(x, y)
+}
+
+pub proof fn no_pixel_is_on_two_sheets(wall: Wall, one: Size, other: Size, x: Int, y: Int) {
+  require one < wall.sheets().size, other < wall.sheets().size
+  require wall.sheets()[one].piece.holds(x, y), wall.sheets()[other].piece.holds(x, y)
+  claim one == other
+}
+
 // How long this many pixels are on paper, in millimeters ÷ `parts`. Halves round up.
 pub fn Wall.printed_length(self, pixels: Size, parts: Size) -> Int {
+  claim (2 * result - 1) * 10 * @piece_width()
+    <= 2 * pixels * parts * (@paper.width - 200)
+    < (2 * result + 1) * 10 * @piece_width()
+
   (2 * pixels * parts * @paper.inner_width() + millimeter * @piece_width())
     / (2 * millimeter * @piece_width())
 }

@@ -1,4 +1,4 @@
-// Why no pixel is in two cells.
+// Why no pixel is in two cells, and a window misses none.
 part of grids
 
 proof fn cells_are_apart(grid: Grid, upper: Cell, lower: Cell, x: Int, y: Int) {
@@ -29,4 +29,10 @@ proof fn cells_are_apart(grid: Grid, upper: Cell, lower: Cell, x: Int, y: Int) {
 proof fn row_parity(row: Int, height: Int) {
   require height >= 1
   claim (row * height % (2 * height) == 0) == (row % 2 == 0)
+}
+
+proof fn compare_quotient(position: Int, size: Int, count: Int) {
+  require size >= 1
+  claim (count <= position.floor_div(size)) == (count * size <= position)
+  claim (count >= position.floor_div(size)) == (count * size + size > position)
 }
