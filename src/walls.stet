@@ -82,10 +82,9 @@ pub proof fn no_pixel_is_missing(wall: Wall, x: Int, y: Int) {
 
   spec row = (y - wall.poster.top) / wall.piece_height()
   spec column = (x - wall.poster.left) / wall.piece_width()
-  prove 0 <= row < wall.down() and 0 <= column < wall.across
   spec at = row * wall.across + column
   prove 0 <= at < wall.sheets().size and at / wall.across == row and at % wall.across == column
-  prove wall.sheets()[at].piece.holds(x, y)
+  prove wall.sheets()[at].piece.holds(x, y)  // The prover finds this, but it's the point.
 }
 
 pub proof fn no_pixel_is_on_two_sheets(wall: Wall, one: Size, other: Size, x: Int, y: Int) {
