@@ -97,6 +97,7 @@ fn has_old_file(path: Path) -> Bool {
   match found.kind {
     :file => _ = io.open_to_write(path, create: false, durable: false)
     :folder => fail io.error(path, :is_folder)
+    :link => fail io.error(path, :link)
     else => fail io.error(path, :not_file)
   }
 

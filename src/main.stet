@@ -156,7 +156,11 @@ fn save_sheets(picture: Picture, wall: Wall, format: Format, out: cli.FileOrDash
   poster_name = file.text().cut_last('/').1 else file.text()
   sheets = wall.sheets()
   names = sheets.map(sheet => sheet.file_name(poster_name))
-  is_printed = names.any(name => is_standard_output("{folder}/{name}"))
+  is_printed = names.any(name => {
+    path: Path = "{folder}/{name}"
+    io.stat_no_follow(path)?.kind == :file and is_standard_output(path)
+  })
+
   match format {
     :svg =>
       file_sets.save(folder, names, (at, add) => svg.write_sheet(picture, wall, sheets[at], add))

@@ -36,6 +36,13 @@ name=$(printf 'caf\351 1')
 (cd parts && "$PROGRAM" --count 9 --paper a0 --out "../link/$name.svg") > report
 [ "$(ls -A odd)" = "$name-r01-c01.svg" ] || fail "it saved $(ls -A odd)"
 
+# A sheet isn't saved through a link, which would change some other file.
+ln -s ../poster.svg odd/linked-r01-c01.svg
+code=0
+"$PROGRAM" --count 9 --paper a0 --out odd/linked.svg 2> err || code=$?
+[ $code = 1 ] && [ "$(wc -l < err)" -eq 1 ] && grep -q 'linked-r01-c01.svg": .*link' err || fail "$(cat err)"
+rm odd/linked-r01-c01.svg
+
 # The ranking isn't lost if standard output is a sheet.
 "$PROGRAM" --count 9 --paper a0 --out own.svg > own-r01-c01.svg 2> err
 cmp own-r01-c01.svg odd/*
