@@ -34,5 +34,8 @@ None.
 - The printed size is the poster's own, and not that of the sheets together. Halves round up.
 - Needing more than 99 rows is a wrong option even without `--out`. It's only found after the sieving, since the key and the ranking add to the poster's height.
 - A sheet can't be written if its name is taken by a folder, a link, a pipe or a read-only file. A link isn't followed, since no other file may change.
+- Runs that save sheets in the same folder take turns.
+- If the disk fails again while the old sheets are being put back, those that remain are kept in a hidden folder, and the message names it. If a hidden folder can't be removed, the run says so, and its exit code doesn't change.
+- If the sheets are saved but the ranking can't be printed, the run exits with 1, and the new set stays.
 - If standard output is one of the sheets, the ranking goes to standard error.
 - In light, each prime's color has a WCAG contrast of at least 3:1 against every color of a non-prime cell that can appear with it. Lettering has at least 4.5:1 against its paper, cell or badge. An outline has the color of its row in the table, so it's dark too, and is told from the primes by its hue.
