@@ -1,7 +1,7 @@
 # Notes
 
 ## Open questions
-None.
+- If a leftover can't be removed, should the new sheets be saved anyway? The ticket for `--clean` removes leftovers "once the new sheets are saved", and exits with 1 if it can't. That failed run would leave old sheets beside new ones, against rule 10. So for now nothing is saved or removed, and the old wall stays whole.
 
 ## Rules that must always hold
 1. Every number in the range has exactly one cell, and no two share one.
@@ -14,6 +14,8 @@ None.
 8. A name that's refused makes no file and changes none.
 9. Trimmed and put together, the sheets are exactly the poster. No part is missing, and none appears twice.
 10. A failed run never leaves a mix of old and new sheets.
+11. `--clean` removes nothing but leftovers. A leftover is in the sheets' folder, under exactly a name that this `--out` could give a sheet, in rows 01 to 99 and columns 01 to 20, but that the new wall doesn't use.
+12. After `--clean` succeeds, the only sheets of that name in the folder are the new wall's, and the printed count is the number that it removed.
 
 ## Other rules
 - Spirals run counterclockwise from the center. The triangle's rows have 1, 3, 5 and so on numbers, from left to right. The count is kept exactly, so the last ring or row may be partly filled.
@@ -34,8 +36,10 @@ None.
 - The printed size is the poster's own, and not that of the sheets together. Halves round up.
 - Needing more than 99 rows is a wrong option even without `--out`. It's only found after the sieving, since the key and the ranking add to the poster's height.
 - A sheet can't be written if its name is taken by a folder, a link, a pipe or a read-only file. A link isn't followed, since no other file may change.
-- Runs that save sheets in the same folder take turns.
-- If the disk fails again while the old sheets are being put back, those that remain are kept in a hidden folder, and the message names it. If a hidden folder can't be removed, the run says so, and its exit code doesn't change.
+- A leftover can't be removed if it's a folder, a link, a pipe or a read-only file. One that nobody has permission to write is read-only even for root. If there are several, only the first is named.
+- Runs that save sheets in the same folder take turns, and each looks for leftovers when its turn comes.
+- If the disk fails again while the old sheets are being put back, those that remain are kept in a hidden folder, and the message names it. If a hidden folder can't be removed, the run says so, and its exit code doesn't change, unless a leftover is still in it.
+- Leftovers move to the hidden folder with the old sheets, and are deleted once the new ones are saved. If the disk fails just then, the run names the leftover in that folder, prints no ranking and exits with 1, and the new set stays.
 - If the sheets are saved but the ranking can't be printed, the run exits with 1, and the new set stays.
-- If standard output is one of the sheets, the ranking goes to standard error.
+- If standard output is one of the sheets, or a leftover that `--clean` removes, the ranking goes to standard error.
 - In light, each prime's color has a WCAG contrast of at least 3:1 against every color of a non-prime cell that can appear with it. Lettering has at least 4.5:1 against its paper, cell or badge. An outline has the color of its row in the table, so it's dark too, and is told from the primes by its hue.
