@@ -7,6 +7,7 @@ pub const margin = 10 * millimeter
 
 // A sheet's name has two digits for its row.
 pub const most_rows = 99
+const most_columns = 20
 
 pub table Paper | width: Int | height: Int {
   a4            | 2100       | 2970
@@ -18,7 +19,7 @@ pub table Paper | width: Int | height: Int {
 pub fn Paper.inner_width(self) -> Int { @width - 2 * margin }
 pub fn Paper.inner_height(self) -> Int { @height - 2 * margin }
 
-pub type Across = Int where 1 <= it <= 20
+pub type Across = Int where 1 <= it <= most_columns
 
 // `poster` is the poster's frame, in pixels.
 pub data Wall { paper: Paper, across: Across, poster: Rect }
@@ -27,10 +28,19 @@ pub data Wall { paper: Paper, across: Across, poster: Rect }
 // Rows and columns count from 1. `piece` is in the poster's pixels, and may reach past its edge.
 pub data Sheet { row: Int, column: Int, piece: Rect }
 
+pub fn Sheet.file_name(self, poster_name: Str) -> Text { sheet_name(poster_name, @row, @column) }
+
 // Puts the row and the column before the name's last dot, as in wall-r01-c02.svg.
-pub fn Sheet.file_name(self, poster_name: Str) -> Text {
+fn sheet_name(poster_name: Str, row: Int, column: Int) -> Text {
   (stem, some(ending)) = poster_name.cut_last('.') else panic("a name with no ending was refused")
-  "{stem}-r{@row.zero_pad(2)}-c{@column.zero_pad(2)}.{ending}"
+  "{stem}-r{row.zero_pad(2)}-c{column.zero_pad(2)}.{ending}"
+}
+
+// Returns every name that a sheet could have, on a wall of any size.
+pub fn possible_names(poster_name: Str) -> List<Text> {
+  List.filled_by(most_rows * most_columns, at => {
+    sheet_name(poster_name, at / most_columns + 1, at % most_columns + 1)
+  })
 }
 
 pub fn Wall.piece_width(self) -> Int {

@@ -31,3 +31,14 @@ test "a printed length rounds halves up" {
   expect [1, 2, 5, 6, 10].map(pixels => wall.printed_length(pixels, 1)) == [0, 1, 1, 2, 3]
   expect wall.printed_length(1, 10) == 3
 }
+
+test "a sheet could be in rows 01 to 99 and columns 01 to 20, and nowhere else" {
+  var expected = List<Text>()
+  for row in 101..=199 {
+    for column in 101..=120 {
+      expected.push("Wall.v2-r{"{row}".last_bytes(2)}-c{"{column}".last_bytes(2)}.Svg")
+    }
+  }
+
+  expect possible_names("Wall.v2.Svg") == expected
+}
