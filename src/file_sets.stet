@@ -2,6 +2,7 @@
 //
 // The new files are first written in a hidden folder. Then all the old ones move out, before any
 // new one moves in, so that not even a run that's killed outright leaves some of each.
+// Leftovers, the old files that no new one replaces, move out and go back with the rest.
 import file_details
 import io
 import sockets
@@ -11,21 +12,33 @@ import unix { SignalKind }
 // Asking for a signal takes longer than writing one of an SVG's shapes.
 const bytes_between_checks = 1 << 16
 
-// `fill` writes the file at an index in `names`. A failure names the file that couldn't be saved.
+// `fill` writes the file at an index in `names`. A failure names the file that couldn't be saved or
+// removed. A file that's named in `cleared` but not in `names` is a leftover, and this returns how
+// many of those it removed.
 // After Ctrl-C, this leaves the old set or the new one, and then ends the program.
-pub fn save(folder: Path, names: [Text], fill: fn(Int, fn([u8]) fails io.Error) fails io.Error) {
+pub fn save(
+  folder: Path,
+  names: [Text],
+  cleared: Set<Text>,
+  fill: fn(Int, fn([u8]) fails io.Error) fails io.Error,
+) -> Int {
   require not names.is_empty()
 
   hidden: Path = "{folder}/.saving~{Random.below(1 << 48).hex(12)}"
-  set = FileSet { folder, hidden, names }
+  var set = FileSet { folder, hidden, names }
 
-  // Runs take turns, or they could shuffle their sets together.
+  // Runs take turns, or they could shuffle their sets together, or miss each other's leftovers.
   _lock = set.blaming(0, () => lock(folder))
+
+  // Only a listing has each name's own capitals, on a disk that ignores them.
+  if not cleared.is_empty() {
+    set.leftovers = leftovers_among(io.list_names(folder), names, cleared)
+  }
 
   // A signal only goes in a queue, so that a second Ctrl-C can't cut the cleanup short.
   sockets.receive_signals([:int, :term, :hup], signals => {
     var received: SignalKind? = none
-    set.save((at, add) => {
+    removed = set.save((at, add) => {
       var unchecked = bytes_between_checks
       fill(at, bytes => {
         if unchecked >= bytes_between_checks {
@@ -39,13 +52,20 @@ pub fn save(folder: Path, names: [Text], fill: fn(Int, fn([u8]) fails io.Error) 
       })
     }) catch e {
       if received is none { fail e }
+      0
     }
 
     if (received else signals.next(wait: 0s)) is some(signal) {
       Signals.exit_with_signal(signal)  // This only says how the program is to end.
       tasks.quit(signal.exit_code())
     }
+
+    removed
   })
+}
+
+fn leftovers_among(found: [Text], names: [Text], cleared: Set<Text>) -> List<Text> {
+  found.filter(name => cleared.has(name) and not names.has(name))
 }
 
 // Returns none on a disk that has no locks.
@@ -53,7 +73,7 @@ fn lock(folder: Path) -> io.Lock? {
   io.lock("{folder}/") catch io.Error { reason: :unsupported, .. } { none }
 }
 
-type FileSet { folder: Path, hidden: Path, names: [Text] }
+type FileSet { folder: Path, hidden: Path, names: [Text], leftovers: List<Text> = [] }
 
 fn FileSet.place(self, at: Int) -> Path { "{@folder}/{@names[at]}" }
 fn FileSet.draft(self, at: Int) -> Path { "{@hidden}/{at}.new" }
@@ -68,27 +88,41 @@ fn FileSet.each_file(self, step: fn(Int) fails io.Error) {
   for at in 0..@names.size { @blaming(at, () => step(at)) }
 }
 
-fn FileSet.save(self, fill: fn(Int, fn([u8]) fails io.Error) fails io.Error) {
+// `step` is given a leftover's place and its backup.
+fn FileSet.each_leftover(self, step: fn(Path, Path) fails io.Error) {
+  for name in @leftovers {
+    place: Path = "{@folder}/{name}"
+    step(place, "{@hidden}/{name}") catch e { fail io.error(place, e.reason) }
+  }
+}
+
+fn FileSet.save(self, fill: fn(Int, fn([u8]) fails io.Error) fails io.Error) -> Int {
   @each_file(at => { _ = has_old_file(@place(at)) })  // Most failures are found before any work.
+  @each_leftover((place, _) => { _ = has_leftover(place) })
   {
     @blaming(0, () => file_details.make_folder(@hidden, 0o700))
     @each_file(at => io.stage_with(@place(at), @draft(at), add => fill(at, add)))
   } catch e {
-    @remove_hidden()
+    _ = @remove_hidden()
     fail e
   }
 
-  @swap() catch e {
+  removed = @swap() catch e {
     @swap_back() catch _ {
       Log.line("primewall: any old files that couldn't be put back are in {@hidden}")
       fail e
     }
 
-    @remove_hidden()
+    _ = @remove_hidden()
     fail e
   }
 
-  @remove_hidden()
+  // A leftover isn't removed while it's still in the hidden folder.
+  if not @remove_hidden() {
+    for name in @leftovers { io.remove("{@hidden}/{name}", durable: false) }
+  }
+
+  removed
 }
 
 // Fails if the name is taken by anything but a plain file that this user may write.
@@ -104,7 +138,25 @@ fn has_old_file(path: Path) -> Bool {
   true
 }
 
-fn FileSet.swap(self) {
+// Root may write any file, but a read-only one is meant to be kept.
+fn has_leftover(path: Path) -> Bool {
+  if file_details.metadata(path, follow: false) is some(found) and (found.mode & 0o222) == 0 {
+    fail io.error(path, :denied)
+  }
+
+  has_old_file(path)
+}
+
+// Returns how many leftovers it moved out, since one may have been deleted in the meantime.
+fn FileSet.swap(self) -> Int {
+  var moved = 0
+  @each_leftover((place, backup) => {
+    if has_leftover(place) {
+      io.rename(place, backup, durable: false)
+      moved += 1
+    }
+  })
+
   @each_file(at => {
     if has_old_file(@place(at)) { io.rename(@place(at), @backup(at), durable: false) }
   })
@@ -112,6 +164,7 @@ fn FileSet.swap(self) {
   @blaming(0, () => io.sync_all([@hidden, @folder]))
   @each_file(at => io.rename(@draft(at), @place(at), durable: false))
   @blaming(0, () => io.sync(@folder))
+  moved
 }
 
 // This goes by what's on the disk, since a move that failed may still have been made. The old files
@@ -126,10 +179,19 @@ fn FileSet.swap_back(self) {
     if io.exists(@backup(at)) { io.rename(@backup(at), @place(at), durable: false) }
   })
 
+  @each_leftover((place, backup) => {
+    if io.exists(backup) { io.rename(backup, place, durable: false) }
+  })
+
   io.sync(@folder) catch _ {}
 }
 
-// The set is whole by now, old or new, so a failure here doesn't change how the save ends.
-fn FileSet.remove_hidden(self) {
-  io.remove_tree(@hidden, durable: false) catch e { Log.line("primewall: couldn't remove {e}") }
+// The set is whole by now, old or new, so a failure here is only logged, and returns false.
+fn FileSet.remove_hidden(self) -> Bool {
+  io.remove_tree(@hidden, durable: false) catch e {
+    Log.line("primewall: couldn't remove {e}")
+    return false
+  }
+
+  true
 }

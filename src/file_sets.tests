@@ -17,7 +17,7 @@ fn disk_with_old_set() -> FakeDisk {
 
 with Fs, Disk, FileInfo, FileControl = disk_with_old_set(), Signals = FakeSignals.new()
 
-fn save_new_set() { save("wall", names, (at, add) => add("new {at}")) }
+fn save_new_set() { _ = save("wall", names, Set(), (at, add) => add("new {at}")) }
 
 // Everything in the folder, with what each file says.
 fn contents(folder: Path = "wall") -> List<Text> {
@@ -96,16 +96,16 @@ test "a disk that stops syncing leaves the old set" {
 }
 
 // Some of one set may be missing. If so, all the old files can be found, in place or hidden.
-fn expect_no_mix() {
+fn expect_no_mix(before: [Text] = old_set) {
   (hidden, shown) = (
     contents().filter(entry => entry.starts_with(".")),
     contents().filter(entry => not entry.starts_with(".")),
   )
-  expect shown.all(entry => old_set.has(entry)) or shown.all(entry => new_set.has(entry))
+  expect shown.all(entry => before.has(entry)) or shown.all(entry => new_set.has(entry))
   if shown == new_set { return }
 
   kept = shown + hidden.flat_map(entry => contents("wall/{entry.trim_suffix("/")}"))
-  expect old_set.all(entry => kept.has(entry))
+  expect before.all(entry => kept.has(entry))
 }
 
 test "if the disk also fails while the old set is put back, there's no mix, and none of it is lost" {
@@ -121,5 +121,131 @@ test "a power cut leaves no mix, and loses none of the old set" {
   save_new_set() catch _ {}
   Disk.restart(each(0..10))
   expect_no_mix()
+  if changes == most_changes { expect contents().last_items(4) == new_set }
+}
+
+// Of the names that are cleared, `a` is in the set and `f` isn't on the disk.
+const cleared: List<Text> = ["a", "d", "e", "f"]
+const larger_set: List<Text> = ["a: old", "c: old", "d: old", "e: old", "other: kept"]
+
+fn add_leftovers() {
+  for name in ["d", "e"] { io.save("wall/{name}", "old") }
+}
+
+fn save_and_clear() -> Int {
+  save("wall", names, Set.of(cleared), (at, add) => add("new {at}"))
+}
+
+test "it removes the leftovers, and doesn't count a file that it replaces" {
+  add_leftovers()
+  expect save_and_clear() == 2 and contents() == new_set
+  expect save_and_clear() == 0 and contents() == new_set
+}
+
+test "a name in other capitals is no leftover, even on a disk that ignores them" {
+  Fs.ignores_case = true
+  io.save("wall/D", "kept")
+  expect save_and_clear() == 0 and contents() == ["D: kept"] + new_set
+}
+
+test "a leftover that's read-only or no plain file is named, even for root, and nothing changes" {
+  Fs.ignores_modes = each(false, true)
+  io.save("wall/d", "old")
+  match each(0..5) {
+    0 => io.make_folders("wall/e")
+    1 => file_details.make_symlink("other", "wall/e")
+    2 => file_details.make_symlink("missing", "wall/e")
+    3 => file_details.make_pipe("wall/e", 0o644)
+    else => {
+      io.save("wall/e", "old")
+      file_details.chmod("wall/e", 0o444)
+    }
+  }
+
+  before = contents()
+  expect save_and_clear() fails io.Error { path: "wall/e", .. }
+  expect contents() == before
+}
+
+test "a leftover that's deleted during the save isn't counted" {
+  add_leftovers()
+  expect save("wall", names, Set.of(cleared), (at, add) => {
+    io.remove("wall/d")
+    add("new {at}")
+  }) == 1
+
+  expect contents() == new_set
+}
+
+test "a leftover that's made read-only during the save keeps the whole old set" {
+  add_leftovers()
+  expect save("wall", names, Set.of(cleared), (at, add) => {
+    file_details.chmod("wall/e", 0o444)
+    add("new {at}")
+  }) fails io.Error { path: "wall/e", reason: :denied, .. }
+
+  expect contents() == larger_set
+}
+
+test "whichever call fails, the leftovers stay with the old set, or are gone" {
+  add_leftovers()
+  failing = each(0..=most_calls)
+  Fs.failing_calls = [failing]
+  removed = save_and_clear() catch e {
+    expect ["", "/a", "/b", "/c", "/d", "/e"].any(name => e.path == "wall{name}")
+    expect contents() == larger_set
+    return
+  }
+
+  was_reached = Fs.failing_calls.is_empty()
+  Fs.failing_calls = []
+  expect removed == 2 and contents().filter(entry => not entry.starts_with(".saving~")) == new_set
+  expect not Fs.files.keys().any(path => path.ends_with("/d") or path.ends_with("/e"))
+  if failing == most_calls { expect not was_reached }
+}
+
+test "a leftover that can't be deleted from the hidden folder is named, and the new set stays" {
+  var was_reached = false
+  for failing in 0..=most_calls {
+    io.remove_tree("wall")
+    for name in ["a", "c", "d", "e"] { Fs.write_file("wall/{name}", "old") }
+    Fs.write_file("wall/other", "kept")
+
+    // From this call on, the disk doesn't work.
+    Fs.failing_calls = [failing] + List.filled(most_calls, 0)
+    named = {
+      _ = save_and_clear()
+      ""
+    } catch e {
+      e.path
+    }
+
+    Fs.failing_calls = []
+
+    if named == "" {
+      expect not Fs.files.keys().any(path => path.ends_with("/d") or path.ends_with("/e"))
+    } else if named.starts_with("wall/.saving~") {
+      expect (named.ends_with("/d") or named.ends_with("/e")) and contents()[1..] == new_set
+      was_reached = true
+    }
+  }
+
+  expect was_reached
+}
+
+test "after a second failure or a power cut, no leftover is lost early or mixed with the new set" {
+  add_leftovers()
+  changes = each(0..=most_changes)
+  has_power = each(true, false)
+  if has_power {
+    Fs.failing_changes = [changes, each(0..10)]
+  } else {
+    Disk.power_loss_after = changes
+  }
+
+  _ = save_and_clear() catch _ { 0 }
+  Fs.failing_changes = []
+  if not has_power { Disk.restart(each(0..10)) }
+  expect_no_mix(larger_set)
   if changes == most_changes { expect contents().last_items(4) == new_set }
 }

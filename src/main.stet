@@ -162,11 +162,20 @@ fn save_sheets(picture: Picture, wall: Wall, format: Format, out: cli.FileOrDash
   })
 
   match format {
-    :svg =>
-      file_sets.save(folder, names, (at, add) => svg.write_sheet(picture, wall, sheets[at], add))
+    :svg => _ = file_sets.save(
+      folder,
+      names,
+      Set(),
+      (at, add) => svg.write_sheet(picture, wall, sheets[at], add),
+    )
     :ppm => {
       canvas = ppm.paint(picture)
-      file_sets.save(folder, names, (at, add) => canvas.write_piece(sheets[at].piece, add))
+      _ = file_sets.save(
+        folder,
+        names,
+        Set(),
+        (at, add) => canvas.write_piece(sheets[at].piece, add),
+      )
     }
   }
 
