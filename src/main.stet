@@ -49,8 +49,10 @@ data Options {
   paper: Paper?,              // cut the picture into sheets of this size
   across: Across?,            // how many sheets go side by side, or else 1
   theme: Theme?,              // the colors, or else light with --paper and dark without
+  clean: Bool,                // remove the sheets that are left from a larger wall of the same name
 }
   where count - 1 <= charts.largest_number - start, "the range goes past 9,223,372,036,854,775,804",
+    not clean or (paper is not none and out is not none), "--clean needs --paper and --out",
     across is none or paper is not none, "--across needs --paper"
 
 Options is cli.Cli {
@@ -65,7 +67,8 @@ Options is cli.Cli {
   cell_size as "--cell-size PIXELS",
   paper as "--paper",
   across as "--across N",
-  theme as "--theme"
+  theme as "--theme",
+  clean as "--clean"
 }
 
 // Returns none if the picture's name has an ending that promises some other format, or if sheets
@@ -147,8 +150,15 @@ fn write_picture(picture: Picture, format: Format, out: Path?) {
   }
 }
 
-// Returns whether one of the sheets has replaced the file that standard output goes to.
-fn save_sheets(picture: Picture, wall: Wall, format: Format, out: cli.FileOrDash) -> Bool {
+// Returns whether it replaced or removed the file that standard output goes to, and how many
+// leftovers it removed.
+fn save_sheets(
+  picture: Picture,
+  wall: Wall,
+  format: Format,
+  out: cli.FileOrDash,
+  clean: Bool,
+) -> (Bool, Int) {
   proved require wall.down() <= 99
 
   file = out.file() else panic("a name with no ending was refused")
@@ -156,30 +166,25 @@ fn save_sheets(picture: Picture, wall: Wall, format: Format, out: cli.FileOrDash
   poster_name = file.text().cut_last('/').1 else file.text()
   sheets = wall.sheets()
   names = sheets.map(sheet => sheet.file_name(poster_name))
-  is_printed = names.any(name => {
+  cleared = if clean { walls.possible_names(poster_name) } else { [] }
+  is_printed = (names + cleared).any(name => {
     path: Path = "{folder}/{name}"
     io.stat_no_follow(path)?.kind == :file and is_standard_output(path)
   })
 
-  match format {
-    :svg => _ = file_sets.save(
-      folder,
-      names,
-      Set(),
-      (at, add) => svg.write_sheet(picture, wall, sheets[at], add),
-    )
+  removed = match format {
+    :svg => file_sets.save(folder, names, Set.of(cleared), (at, add) => {
+      svg.write_sheet(picture, wall, sheets[at], add)
+    })
     :ppm => {
       canvas = ppm.paint(picture)
-      _ = file_sets.save(
-        folder,
-        names,
-        Set(),
-        (at, add) => canvas.write_piece(sheets[at].piece, add),
-      )
+      file_sets.save(folder, names, Set.of(cleared), (at, add) => {
+        canvas.write_piece(sheets[at].piece, add)
+      })
     }
   }
 
-  is_printed
+  (is_printed, removed)
 }
 
 fn run(options: Options, chart: Chart, cell_size: Int, format: Format) {
@@ -196,7 +201,11 @@ fn run(options: Options, chart: Chart, cell_size: Int, format: Format) {
       wall = Wall { paper, across: options.across else 1, poster: picture.frame }
       if wall.down() > walls.most_rows { fail TooManyRows { rows: wall.down() } }
       words.add("\n{report.wall_size(wall, cell_size)}")
-      if options.out is some(out) { is_printed = save_sheets(picture, wall, format, out) }
+      if options.out is some(out) {
+        (took_output, removed) = save_sheets(picture, wall, format, out, options.clean)
+        is_printed = took_output
+        if options.clean { words.add(report.leftovers(removed)) }
+      }
     } else if options.out is some(out) {
       // This comes first, since a save replaces the file.
       is_printed = is_standard_output(out.path())

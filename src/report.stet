@@ -52,3 +52,5 @@ pub fn wall_size(wall: Wall, cell_size: Int) -> Text {
   sheets = "{wall.across} across and {wall.down()} down on {wall.paper.name}"
   "{sheets}: {width} × {height} mm, with cells {cell} mm wide.\n"
 }
+
+pub fn leftovers(removed: Int) -> Text { "Removed {removed.with_noun("leftover sheet")}.\n" }

@@ -7,3 +7,5 @@ test "a wall's size has commas, and its cells have two decimals" {
   expect wall_size(wall, 1).ends_with(" 4.11 mm wide.\n")
   expect wall_size(wall, 10).ends_with(" 41.05 mm wide.\n")
 }
+
+expect leftovers(1979) == "Removed 1,979 leftover sheets.\n"
