@@ -568,3 +568,42 @@ test "a leftover that can't be removed is named, and the old wall stays whole" w
 test "--help lists --clean" with scenarios {
   with_tool(() => { expect run_command("--help").stdout.contains("\n  --clean ") })
 }
+
+test "whenever a signal comes, the leftovers stay with the old sheets, or are gone" with scenarios {
+  command = "{small_wall} --out term/wall.svg --clean"
+  with_tool(() => {
+    scenarios.write_file("term/notes.txt", "old")
+    expect run_command(command).exit_code == 0
+    new_set = term_files()
+    old_set =
+      (new_set + [("term/wall-r99-c20.svg", [])]).map(((name, _)) => (name, copy "old".bytes))
+    var outcomes = Set<Bool>()
+
+    // Each sync now takes a second, so the signal comes after each of them in turn.
+    scenarios.set_disk_fault(:slow(1s))
+    for seconds in 0..20 {
+      for (name, contents) in old_set { scenarios.write_file(name, contents) }
+      running = scenarios.start_command(command)
+      scenarios.wait(1s * seconds + 500ms)
+      if running.exit_code() is not none { break }
+
+      running.signal(:int)
+      expect running.wait_for_exit(30s) == 130 and running.stdout() == ""
+      expect term_files() == old_set or term_files() == new_set
+      outcomes.add(term_files() == new_set)
+    }
+
+    expect outcomes.size == 2
+  })
+}
+
+test "a run with --clean takes turns with one that saves a larger wall" with scenarios {
+  set_time_limit(120s)
+  smaller = "--count 9 --cell-size 1 --top 0 --paper a4 --out wall.svg --clean"
+  larger = "{small_wall} --out wall.svg {each("", "--clean")}"
+  (first, second) = each((smaller, larger), (larger, smaller))
+  with_tool(() => {
+    scenarios.write_file("wall-r99-c20.svg", "old")
+    scenarios.check_concurrent(first, second)
+  })
+}
