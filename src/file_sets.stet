@@ -65,6 +65,13 @@ pub fn save(
 }
 
 fn leftovers_among(found: [Text], names: [Text], cleared: Set<Text>) -> List<Text> {
+  claim every name: Text {
+    result.has(name) == (found.has(name) and cleared.has(name) and not names.has(name))
+  }
+
+  // No file of the new set is ever taken for a leftover.
+  claim every name in names { not result.has(name) }
+
   found.filter(name => cleared.has(name) and not names.has(name))
 }
 

@@ -38,6 +38,16 @@ fn sheet_name(poster_name: Str, row: Int, column: Int) -> Text {
 
 // Returns every name that a sheet could have, on a wall of any size.
 pub fn possible_names(poster_name: Str) -> List<Text> {
+  claim result.size == 99 * 20
+  claim every row in 1..=99 {
+    every column in 1..=20 {
+      result[(row - 1) * 20 + column - 1] == sheet_name(poster_name, row, column)
+    }
+  }
+
+  // The whole poster is never taken for a sheet.
+  claim not result.has(poster_name)
+
   List.filled_by(most_rows * most_columns, at => {
     sheet_name(poster_name, at / most_columns + 1, at % most_columns + 1)
   })
