@@ -1,4 +1,5 @@
 // These tests run the real main on a simulated machine.
+import sim
 import unix { SignalKind }
 import server/scenarios { CommandResult, read_file_bytes, run_command }
 import ./samples
@@ -605,5 +606,55 @@ test "a run with --clean takes turns with one that saves a larger wall" with sce
   with_tool(() => {
     scenarios.write_file("wall-r99-c20.svg", "old")
     scenarios.check_concurrent(first, second)
+  })
+}
+
+// Does something to the disk between two steps of a run, as another program might.
+fn meddle<R>(action: fn() -> R fails io.Error) -> R {
+  scenarios.main_host().run_function(() => action() catch e { panic("it couldn't meddle: {e}") })
+}
+
+fn hidden_folder() -> Path? {
+  names = io.list_names("term")
+  name = try names.first_where(name => name.starts_with(".saving~"))
+  "term/{name}"
+}
+
+// A save of four sheets makes fewer file operations than this.
+const most_operations = 150
+
+test "if the hidden folder goes after the last sheet is written, the old wall stays"
+    with scenarios {
+  wall = "--paper a4 --across 2 --out term/wall.svg"
+  with_tool(() => {
+    scenarios.write_file("term/notes.txt", "old")
+    expect run_command("--count 100 {wall}").exit_code == 0
+    old_set = term_files()
+
+    // The folder goes at each step from the last draft's creation until an old sheet moves.
+    var messages = List<Text>()
+    for operation in 1..=most_operations {
+      for (name, contents) in old_set { scenarios.write_file(name, contents) }
+      (ran, was_deleted) = sim.pause_at_file_operation(
+        operation,
+        1m,
+        () => run_command("--count 200 {wall}"),
+        _ => meddle(() => {
+          hidden = hidden_folder() else return false
+          if io.list_names(hidden) != ["0.new", "1.new", "2.new", "3.new"] { return false }
+          if not old_set.all(((name, bytes)) => read_file_bytes(name) == bytes) { return false }
+          io.remove_tree(hidden, durable: false)
+          true
+        }),
+      )
+
+      if was_deleted != true { continue }
+      expect (ran.exit_code, ran.stdout) == (1, "")
+      expect term_files().map(file => file.0) == old_set.map(file => file.0)
+      expect term_files() == old_set
+      messages.push(ran.stderr)
+    }
+
+    expect messages.last() == "primewall: \"term/wall-r01-c01.svg\": no such file or folder\n"
   })
 }
