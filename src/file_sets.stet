@@ -3,6 +3,8 @@
 // The new files are first written in a hidden folder. Then all the old ones move out, before any
 // new one moves in, so that not even a run that's killed outright leaves some of each.
 // Leftovers, the old files that no new one replaces, move out and go back with the rest.
+// Someone may delete the hidden folder at any time, so a file that's missing from it proves
+// nothing.
 import file_details
 import io
 import sockets
@@ -28,7 +30,7 @@ pub fn save(
   var set = FileSet { folder, hidden, names }
 
   // Runs take turns, or they could shuffle their sets together, or miss each other's leftovers.
-  _lock = set.blaming(0, () => lock(folder))
+  _lock = set.blaming(names[0], () => lock(folder))
 
   // Only a listing has each name's own capitals, on a disk that ignores them.
   if not cleared.is_empty() {
@@ -82,51 +84,43 @@ fn lock(folder: Path) -> io.Lock? {
 
 type FileSet { folder: Path, hidden: Path, names: [Text], leftovers: List<Text> = [] }
 
-fn FileSet.place(self, at: Int) -> Path { "{@folder}/{@names[at]}" }
+// The names of the old files that a swap has moved out, and of the new ones that it has moved in.
+type Moves { departed: List<Text> = [], arrived: List<Text> = [] }
+
+fn FileSet.place(self, name: Str) -> Path { "{@folder}/{name}" }
 fn FileSet.draft(self, at: Int) -> Path { "{@hidden}/{at}.new" }
-fn FileSet.backup(self, at: Int) -> Path { "{@hidden}/{@names[at]}" }
+fn FileSet.backup(self, name: Str) -> Path { "{@hidden}/{name}" }
 
 // Names one of the set's files in a failure, since the hidden ones mean nothing to the user.
-fn FileSet.blaming<R>(self, at: Int, step: fn() -> R fails io.Error) -> R {
-  step() catch e { fail io.error(@place(at), e.reason) }
+fn FileSet.blaming<R>(self, name: Str, step: fn() -> R fails io.Error) -> R {
+  step() catch e { fail io.error(@place(name), e.reason) }
 }
 
-fn FileSet.each_file(self, step: fn(Int) fails io.Error) {
-  for at in 0..@names.size { @blaming(at, () => step(at)) }
-}
-
-// `step` is given a leftover's place and its backup.
-fn FileSet.each_leftover(self, step: fn(Path, Path) fails io.Error) {
-  for name in @leftovers {
-    place: Path = "{@folder}/{name}"
-    step(place, "{@hidden}/{name}") catch e { fail io.error(place, e.reason) }
-  }
+fn FileSet.each_of(self, names: [Text], step: fn(Int, Str) fails io.Error) {
+  for at, name in names { @blaming(name, () => step(at, name)) }
 }
 
 fn FileSet.save(self, fill: fn(Int, fn([u8]) fails io.Error) fails io.Error) -> Int {
-  @each_file(at => { _ = has_old_file(@place(at)) })  // Most failures are found before any work.
-  @each_leftover((place, _) => { _ = has_leftover(place) })
+  // Most failures are found before any work.
+  @each_of(@names, (_, name) => { _ = has_old_file(@place(name)) })
+  @each_of(@leftovers, (_, name) => { _ = has_leftover(@place(name)) })
   {
-    @blaming(0, () => file_details.make_folder(@hidden, 0o700))
-    @each_file(at => io.stage_with(@place(at), @draft(at), add => fill(at, add)))
+    @blaming(@names[0], () => file_details.make_folder(@hidden, 0o700))
+    @each_of(@names, (at, name) => io.stage_with(@place(name), @draft(at), add => fill(at, add)))
   } catch e {
     _ = @remove_hidden()
     fail e
   }
 
-  removed = @swap() catch e {
-    @swap_back() catch _ {
-      Log.line("primewall: any old files that couldn't be put back are in {@hidden}")
-      fail e
-    }
-
-    _ = @remove_hidden()
+  var moves = Moves {}
+  removed = @swap(edit moves) catch e {
+    @recover(moves)
     fail e
   }
 
   // A leftover isn't removed while it's still in the hidden folder.
   if not @remove_hidden() {
-    for name in @leftovers { io.remove("{@hidden}/{name}", durable: false) }
+    for name in @leftovers { io.remove(@backup(name), durable: false) }
   }
 
   removed
@@ -155,42 +149,81 @@ fn has_leftover(path: Path) -> Bool {
 }
 
 // Returns how many leftovers it moved out, since one may have been deleted in the meantime.
-fn FileSet.swap(self) -> Int {
-  var moved = 0
-  @each_leftover((place, backup) => {
-    if has_leftover(place) {
-      io.rename(place, backup, durable: false)
-      moved += 1
-    }
+fn FileSet.swap(self, edit moves: Moves) -> Int {
+  @each_of(@leftovers, (_, name) => {
+    if has_leftover(@place(name)) { move(name, @place(name), @backup(name), edit moves.departed) }
   })
 
-  @each_file(at => {
-    if has_old_file(@place(at)) { io.rename(@place(at), @backup(at), durable: false) }
+  removed = moves.departed.size
+  @each_of(@names, (_, name) => {
+    if has_old_file(@place(name)) { move(name, @place(name), @backup(name), edit moves.departed) }
   })
 
-  @blaming(0, () => io.sync_all([@hidden, @folder]))
-  @each_file(at => io.rename(@draft(at), @place(at), durable: false))
-  @blaming(0, () => io.sync(@folder))
-  moved
+  @blaming(@names[0], () => io.sync_all([@hidden, @folder]))
+  @each_of(@names, (at, name) => move(name, @draft(at), @place(name), edit moves.arrived))
+  @blaming(@names[0], () => io.sync(@folder))
+  removed
 }
 
-// This goes by what's on the disk, since a move that failed may still have been made. The old files
-// go back even if the disk can no longer sync.
-fn FileSet.swap_back(self) {
-  @each_file(at => {
-    if not io.exists(@draft(at)) { io.remove(@place(at), durable: false) }
-  })
+// A move that fails is listed too, since it may still have been made, unless something was missing.
+fn move(name: Str, from: Path, to: Path, edit moved: List<Text>) {
+  io.rename(from, to, durable: false) catch e {
+    if e.reason is not :missing { moved.push(name) }
+    fail e
+  }
+
+  moved.push(name)
+}
+
+// Undoes a swap that failed, and tells the user what became of any old file that isn't back.
+fn FileSet.recover(self, take moves: Moves) {
+  var is_stuck = false
+  @swap_back(edit moves) catch _ { is_stuck = true }
+  has_lost = @has_lost(moves) catch _ {
+    is_stuck = true
+    false
+  }
+
+  if has_lost {
+    Log.line("primewall: old sheets are lost, as they were deleted from {@hidden}")
+  }
+
+  if is_stuck {
+    Log.line("primewall: any old files that couldn't be put back are in {@hidden}")
+  } else {
+    _ = @remove_hidden()
+  }
+}
+
+// Only a new file that was moved in is removed, and then it's taken off the list. The old files go
+// back even if the disk can no longer sync.
+fn FileSet.swap_back(self, edit moves: Moves) {
+  for at in reverse 0..moves.arrived.size {
+    if not io.exists(@draft(at)) { io.remove(@place(@names[at]), durable: false) }
+    moves.arrived.truncate(at)
+  }
 
   io.sync(@folder) catch _ {}
-  @each_file(at => {
-    if io.exists(@backup(at)) { io.rename(@backup(at), @place(at), durable: false) }
-  })
-
-  @each_leftover((place, backup) => {
-    if io.exists(backup) { io.rename(backup, place, durable: false) }
-  })
+  for name in @names + @leftovers {
+    if not io.exists(@backup(name)) { continue }
+    io.rename(
+      @backup(name),
+      @place(name),
+      durable: false,
+    ) catch io.Error { reason: :missing, .. } {}
+  }
 
   io.sync(@folder) catch _ {}
+}
+
+// Whether an old file that was moved out is neither back in its place nor in the hidden folder.
+fn FileSet.has_lost(self, moves: Moves) -> Bool {
+  for name in moves.departed {
+    is_back = not moves.arrived.has(name) and io.exists(@place(name))
+    if not is_back and not io.exists(@backup(name)) { return true }
+  }
+
+  false
 }
 
 // The set is whole by now, old or new, so a failure here is only logged, and returns false.
