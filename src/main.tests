@@ -1,4 +1,5 @@
 // These tests run the real main on a simulated machine.
+import file_details
 import sim
 import unix { SignalKind }
 import server/scenarios { CommandResult, read_file_bytes, run_command }
@@ -656,5 +657,20 @@ test "if the hidden folder goes after the last sheet is written, the old wall st
     }
 
     expect messages.last() == "primewall: \"term/wall-r01-c01.svg\": no such file or folder\n"
+  })
+}
+
+test "a read-only sheet is named, even for root, and no file changes" with scenarios {
+  clean = each("", "--clean")
+  with_tool(() => {
+    scenarios.write_file("wall-r01-c01.svg", "keep\n")
+    meddle(() => file_details.chmod("wall-r01-c01.svg", 0o444))
+    scenarios.main_host().edit_disk(disk => { disk.ignores_modes = true })
+    expect run_command("--count 100 --paper a4 --out wall.svg {clean}") == CommandResult {
+      exit_code: 1,
+      stderr: "primewall: \"./wall-r01-c01.svg\": access is denied\n",
+    }
+
+    expect file_names().map(name => saved_text(name)) == ["keep\n"]
   })
 }
