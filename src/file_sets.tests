@@ -249,3 +249,24 @@ test "after a second failure or a power cut, no leftover is lost early or mixed 
   expect_no_mix(larger_set)
   if changes == most_changes { expect contents().last_items(4) == new_set }
 }
+
+test "root replaces or removes an old file exactly if someone may write it" {
+  Fs.ignores_modes = true
+  add_leftovers()
+  name = each("a", "c", "e")
+  path: Path = "wall/{name}"
+  mode = each(0..=0o777)
+  is_set_early = each(true, false)  // If not, the mode changes while the new files are written.
+  if is_set_early { file_details.chmod(path, mode) }
+  is_writable = [0o200, 0o020, 0o002].any(bit => (mode & bit) != 0)
+  _ = save("wall", names, Set.of(cleared), (at, add) => {
+    file_details.chmod(path, mode)
+    add("new {at}")
+  }) catch e {
+    expect not is_writable and (e.path, e.reason) == ("wall/{name}", :denied)
+    expect contents() == larger_set and file_details.metadata(path, follow: false)?.mode == mode
+    return
+  }
+
+  expect is_writable and contents() == new_set
+}
