@@ -17,6 +17,7 @@
 11. `--clean` removes nothing but leftovers. A leftover is in the sheets' folder, under exactly a name that this `--out` could give a sheet, in rows 01 to 99 and columns 01 to 20, but that the new wall doesn't use.
 12. After `--clean` succeeds, the only sheets of that name in the folder are the new wall's, and the printed count is the number that it removed.
 13. A run that fails before its new wall is in place destroys no old sheet.
+14. No run replaces or removes a read-only sheet. One that nobody has permission to write is read-only even for root.
 
 ## Other rules
 - Spirals run counterclockwise from the center. The triangle's rows have 1, 3, 5 and so on numbers, from left to right. The count is kept exactly, so the last ring or row may be partly filled.
@@ -37,7 +38,7 @@
 - The printed size is the poster's own, and not that of the sheets together. Halves round up.
 - Needing more than 99 rows is a wrong option even without `--out`. It's only found after the sieving, since the key and the ranking add to the poster's height.
 - A sheet can't be written if its name is taken by a folder, a link, a pipe or a read-only file. A link isn't followed, since no other file may change.
-- A leftover can't be removed if it's a folder, a link, a pipe or a read-only file. One that nobody has permission to write is read-only even for root. If there are several, only the first is named.
+- A leftover can't be removed if it's a folder, a link, a pipe or a read-only file. If there are several, only the first is named.
 - Runs that save sheets in the same folder take turns, and each looks for leftovers when its turn comes.
 - If the disk fails again while the old sheets are being put back, those that remain are kept in a hidden folder, and the message names it. If a hidden folder can't be removed, the run says so, and its exit code doesn't change, unless a leftover is still in it.
 - If the hidden folder is deleted before the new wall is in place, the run fails, and keeps every old sheet that wasn't in it. If any old sheet or leftover was, the run says that old sheets are lost.

@@ -102,8 +102,7 @@ fn FileSet.each_of(self, names: [Text], step: fn(Int, Str) fails io.Error) {
 
 fn FileSet.save(self, fill: fn(Int, fn([u8]) fails io.Error) fails io.Error) -> Int {
   // Most failures are found before any work.
-  @each_of(@names, (_, name) => { _ = has_old_file(@place(name)) })
-  @each_of(@leftovers, (_, name) => { _ = has_leftover(@place(name)) })
+  @each_of(@names + @leftovers, (_, name) => { _ = has_old_file(@place(name)) })
   {
     @blaming(@names[0], () => file_details.make_folder(@hidden, 0o700))
     @each_of(@names, (at, name) => io.stage_with(@place(name), @draft(at), add => fill(at, add)))
@@ -128,8 +127,10 @@ fn FileSet.save(self, fill: fn(Int, fn([u8]) fails io.Error) fails io.Error) -> 
 
 // Fails if the name is taken by anything but a plain file that this user may write.
 fn has_old_file(path: Path) -> Bool {
-  found = io.stat_no_follow(path) else return false
+  found = file_details.metadata(path, follow: false) else return false
   match found.kind {
+    // Root may write any file, but a read-only one is meant to be kept.
+    :file if (found.mode & 0o222) == 0 => fail io.error(path, :denied)
     :file => _ = io.open_to_write(path, create: false, durable: false)
     :folder => fail io.error(path, :is_folder)
     :link => fail io.error(path, :link)
@@ -139,30 +140,21 @@ fn has_old_file(path: Path) -> Bool {
   true
 }
 
-// Root may write any file, but a read-only one is meant to be kept.
-fn has_leftover(path: Path) -> Bool {
-  if file_details.metadata(path, follow: false) is some(found) and (found.mode & 0o222) == 0 {
-    fail io.error(path, :denied)
-  }
-
-  has_old_file(path)
-}
-
 // Returns how many leftovers it moved out, since one may have been deleted in the meantime.
 fn FileSet.swap(self, edit moves: Moves) -> Int {
-  @each_of(@leftovers, (_, name) => {
-    if has_leftover(@place(name)) { move(name, @place(name), @backup(name), edit moves.departed) }
-  })
-
+  @move_out(@leftovers, edit moves)
   removed = moves.departed.size
-  @each_of(@names, (_, name) => {
-    if has_old_file(@place(name)) { move(name, @place(name), @backup(name), edit moves.departed) }
-  })
-
+  @move_out(@names, edit moves)
   @blaming(@names[0], () => io.sync_all([@hidden, @folder]))
   @each_of(@names, (at, name) => move(name, @draft(at), @place(name), edit moves.arrived))
   @blaming(@names[0], () => io.sync(@folder))
   removed
+}
+
+fn FileSet.move_out(self, names: [Text], edit moves: Moves) {
+  @each_of(names, (_, name) => {
+    if has_old_file(@place(name)) { move(name, @place(name), @backup(name), edit moves.departed) }
+  })
 }
 
 // A move that fails is listed too, since it may still have been made, unless something was missing.
