@@ -207,3 +207,16 @@ test "a piece that's wholly past the poster's edge is white" {
   piece = Rect { ..poster.frame, left: poster.frame.right() + each(0, 1), width: 4 }
   expect poster.read_piece(piece).bytes.all(byte => byte == 255)
 }
+
+test "a ray keeps its colors where the outline of a close one runs along it" {
+  chart = Chart { layout: :triangle, first: 41, last: 2_000_040 }
+  picture = picture_of(chart, 1, top: 5, min_length: 707)
+  canvas = paint(picture)
+  colors = List.filled_by(1348, n => {
+    pixel = picture.grid.place(chart.cell_of(n * n + 133 * n + 4529))
+    canvas.color_at(pixel.left, pixel.top)
+  })
+
+  expect colors.count(color => color == Ink.prime.on_dark) == 558
+  expect colors.count(color => color == Ink.not_prime.on_dark) == 790
+}
