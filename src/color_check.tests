@@ -5,6 +5,7 @@ import ./inks { Color, Coloring, Ink }
 import ./layouts { Layout }
 import ./pictures { Picture }
 import ./poster
+import ./samples
 import ./themes { Theme }
 
 pub data Sample { picture: Picture, colorings: List<Coloring> }
@@ -61,6 +62,51 @@ pub fn expect_true_colors(sample: Sample, color_at: fn(Int, Int) -> Color) {
       }
     }
   }
+}
+
+type CellSize = Int where 1 <= it <= 5
+
+// A small chart with any number of outlines, which soon cross each other's rays. Its cells are
+// under five pixels wide, or just at that limit.
+pub data MarkedChart {
+  layout: Layout,
+  first: u16,
+  more: u8,
+  top: u8,
+  cell_size: CellSize,
+  colorings: List<Coloring>,
+  theme: Theme,
+}
+
+fn MarkedChart.chart(self) -> Chart {
+  Chart { layout: @layout, first: @first, last: Int(@first) + @more }
+}
+
+pub fn MarkedChart.picture(self) -> Picture {
+  chart = @chart()
+  chosen = inks.choose(chart, inks.primes_around(chart), @colorings)
+  poster.compose(chart, chosen, samples.streaks_of(chart, @top, 3), @cell_size, @theme)
+}
+
+// The key's color for each pixel that no outline may hide: those of the primes, and with cells
+// under five pixels wide, those of the ranked rays.
+pub fn MarkedChart.clear_pixels(self) -> Map<(Int, Int), Color> {
+  chart = @chart()
+  grid = @picture().grid
+  on_rays = Set.of(samples.streaks_of(chart, @top, 3).flat_map(streak => streak.ray.numbers(chart)))
+  var pixels = Map<(Int, Int), Color>()
+  for number in chart.first..=chart.last {
+    if not by_hand.is_prime(number) and not (@cell_size < 5 and on_rays.has(number)) { continue }
+
+    meaning = meaning_of(number, Set.of(@colorings).keys())
+    color = @theme.ink_color(Ink.all.filter(ink => ink.meaning == meaning)[0])
+    cell = grid.place(chart.cell_of(number))
+    for y in cell.top..cell.bottom() {
+      for x in cell.left..cell.right() { pixels[(x, y)] = color }
+    }
+  }
+
+  pixels
 }
 
 test "no two inks look the same, and none looks like the paper" {

@@ -1,6 +1,6 @@
 import ./by_hand
 import ./charts { Chart }
-import ./color_check { each_sample, expect_true_colors }
+import ./color_check { MarkedChart, each_sample, expect_true_colors }
 import ./inks { Coloring }
 import ./layouts { Layout }
 import ./samples { picture_of }
@@ -219,4 +219,23 @@ test "a ray keeps its colors where the outline of a close one runs along it" {
 
   expect colors.count(color => color == Ink.prime.on_dark) == 558
   expect colors.count(color => color == Ink.not_prime.on_dark) == 790
+}
+
+test "outlines hide no part of a prime or of a ray's small cell, and do show everywhere else" (
+  marked: MarkedChart,
+) {
+  picture = marked.picture()
+  (canvas, bare) = (read_back(picture), paint(Picture { ..picture, outlines: [] }))
+  clear = marked.clear_pixels()
+  cells = picture.grid.bounds(picture.chart)
+  for y in cells.top..cells.bottom() {
+    for x in cells.left..cells.right() {
+      outline = picture.outlines.last_where(line => {
+        line.radius <= line.distance_to(vec2(F64(x) + 0.5, F64(y) + 0.5)) <= line.outer_radius()
+      })
+
+      expect canvas.color_at(x, y)
+        == (clear.get((x, y)) else outline?.color else bare.color_at(x, y))
+    }
+  }
 }

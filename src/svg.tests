@@ -1,12 +1,12 @@
 import ./by_hand
 import ./charts { Chart }
-import ./color_check { each_sample, expect_true_colors }
+import ./color_check { MarkedChart, each_sample, expect_true_colors }
 import ./geometry { pixel_of }
 import ./layouts { Layout }
 import ./on_paper
 import ./samples { picture_of }
 import ./themes { Theme }
-import ./walls { Paper }
+import ./walls { Across, Paper }
 
 fn source_of(picture: Picture) -> Text {
   var bytes = List<u8>()
@@ -354,4 +354,43 @@ test "a sheet is the paper's size, with its piece, trim marks and label inside t
     expect baseline - size >= 5.0 and baseline + size / 2.0 <= 10.0
     expect 10.0 < number_in(attribute(label, "x")) < 20.0
   }
+}
+
+// The color of each pixel of a window that a rectangular cell covers after the last outline.
+fn pixels_over_outlines(source: Str, window: Rect) -> Map<(Int, Int), Color> {
+  lines = source.lines()
+  last_outline = lines.find_last_where(line => line.contains("stroke=")) else 0
+  var pixels = Map<(Int, Int), Color>()
+  for shape in shapes_in(lines[last_outline..].join("\n")).0 {
+    (from, to) = (shape.corners[0], shape.corners[2])
+    for y in max(pixel_of(from.y), window.top)..min(pixel_of(to.y), window.bottom()) {
+      for x in max(pixel_of(from.x), window.left)..min(pixel_of(to.x), window.right()) {
+        pixels[(x, y)] = shape.color
+      }
+    }
+  }
+
+  pixels
+}
+
+test "primes and rays' small cells go over the outlines, on the poster and on its sheets" (
+  marked: MarkedChart,
+  across: Across,
+) {
+  picture = marked.picture()
+  clear = marked.clear_pixels()
+  if not picture.outlines.is_empty() {
+    expect pixels_over_outlines(source_of(picture), picture.frame) == clear
+  }
+
+  wall = Wall { paper: :a4, across, poster: picture.frame }
+  var on_sheets = Map<(Int, Int), Color>()
+  for sheet in wall.sheets() {
+    if not sheet.piece.overlaps(picture.grid.bounds(picture.chart)) { continue }
+    for pixel, color in pixels_over_outlines(sheet_parts(picture, wall, sheet).1, sheet.piece) {
+      on_sheets[pixel] = color
+    }
+  }
+
+  for pixel, color in clear { expect on_sheets.get(pixel) == color }
 }
