@@ -9,7 +9,7 @@
 3. Each printed formula gives every number on its marked ray.
 4. A ray that's shorter than the chosen minimum is never ranked.
 5. No qualifying ray is left out of the ranking for a less surprising one.
-6. In either theme, a cell's color tells the truth about its number, and no outline hides a prime.
+6. In either theme, a cell's color tells the truth about its number, and no outline hides a prime. With cells under five pixels wide, no outline hides any part of a ranked ray's cell.
 7. The poster's table and outlines show the same rays, in the same order, as the printed ranking.
 8. A name that's refused makes no file and changes none.
 9. Trimmed and put together, the sheets are exactly the poster. No part is missing, and none appears twice.
@@ -28,7 +28,7 @@
 - A prime is a twin even if its partner is just outside the range.
 - When colorings are combined, twins win over primes, and primes over divisors. With `twins` alone, the other primes are dim.
 - Counts of divisors are colored in bands that double, up to 129 and over. 0 and 1 have a color of their own.
-- An outline passes behind primes at every size of cell, and may cover numbers that aren't prime. It's at least five pixels wide inside, so with cells smaller than that it may hold its ray's side neighbors, and the ray is the line down its middle. That line begins at n = 0, and may run a few pixels past the chart's edge.
+- An outline passes behind primes at every size of cell, and behind every ranked ray's cells if they're under five pixels wide. So does the line to its badge. They may cover any other number. It's at least five pixels wide inside, so with cells smaller than that it may hold its ray's side neighbors, and the ray is the line down its middle. That line begins at n = 0, and may run a few pixels past the chart's edge.
 - The poster lists every ranked ray, however tall that makes it, since each outline needs its formula.
 - Without `--format` or `--paper`, a name for `--out` that has a dot after its last slash, or anywhere if it has no slash, must end in `.svg` or `.ppm`, in capitals or small letters. Any other is refused as a wrong option, before any sieving. That includes `.wall`, `wall.` and `..`.
 - Hexagonal cells under six pixels wide are drawn as staggered rectangles.

@@ -48,6 +48,11 @@ pub fn meaning_of(number: Int, colorings: [Coloring]) -> Text {
   "{most / 2 + 1}-{most} divisors"
 }
 
+pub fn key_color(number: Int, colorings: [Coloring], theme: Theme) -> Color {
+  meaning = meaning_of(number, colorings)
+  theme.ink_color(Ink.all.filter(ink => ink.meaning == meaning)[0])
+}
+
 // Looks in the corners of the part of each cell that has straight sides, and at the key's swatches.
 pub fn expect_true_colors(sample: Sample, color_at: fn(Int, Int) -> Color) {
   Picture { chart, grid, labels, .. } = sample.picture
@@ -93,13 +98,12 @@ pub fn MarkedChart.picture(self) -> Picture {
 pub fn MarkedChart.clear_pixels(self) -> Map<(Int, Int), Color> {
   chart = @chart()
   grid = @picture().grid
-  on_rays = Set.of(samples.streaks_of(chart, @top, 3).flat_map(streak => streak.ray.numbers(chart)))
+  on_rays = Set.of(samples.ray_numbers(chart, @top, 3))
   var pixels = Map<(Int, Int), Color>()
   for number in chart.first..=chart.last {
     if not by_hand.is_prime(number) and not (@cell_size < 5 and on_rays.has(number)) { continue }
 
-    meaning = meaning_of(number, Set.of(@colorings).keys())
-    color = @theme.ink_color(Ink.all.filter(ink => ink.meaning == meaning)[0])
+    color = key_color(number, Set.of(@colorings).keys(), @theme)
     cell = grid.place(chart.cell_of(number))
     for y in cell.top..cell.bottom() {
       for x in cell.left..cell.right() { pixels[(x, y)] = color }

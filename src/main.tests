@@ -674,3 +674,44 @@ test "a read-only sheet is named, even for root, and no file changes" with scena
     expect file_names().map(name => saved_text(name)) == ["keep\n"]
   })
 }
+
+test "close rays are ranked and saved, in one picture and on sheets" with scenarios {
+  set_time_limit(120s)
+  triangle = "--layout triangle --count 2000000"
+  with_tool(() => {
+    expect run_command("{triangle} --start 41 --out close.ppm") == CommandResult {
+      stdout: """
+        41 to 2,000,040 in a triangle: 148,924 of 2,000,000 prime.
+        The richest rays of at least 707 cells:
+
+        #  Formula             n           Direction  Primes        Richness      Surprise
+        1  n² + n + 41         0 to 1,413  down       770 of 1,414  6.57 × usual  60.30
+        2  n² + 649n + 105017  0 to 1,089  down       483 of 1,090  5.91 × usual  44.38
+        3  n² + 301n + 22541   0 to 1,263  down       530 of 1,264  5.42 × usual  43.72
+        4  n² + 133n + 4529    0 to 1,347  down       558 of 1,348  5.23 × usual  43.67
+        5  n² + 121n + 3761    0 to 1,353  down       547 of 1,354  5.09 × usual  42.39
+
+        """,
+    }
+
+    sheets = "--paper a3 --across 2 --out close.svg"
+    expect run_command("{triangle} --start 59 --color divisors {sheets}") == CommandResult {
+      stdout: """
+        59 to 2,000,058 in a triangle: 148,920 of 2,000,000 prime.
+        The richest rays of at least 707 cells:
+
+        #  Formula             n           Direction  Primes        Richness      Surprise
+        1  n² + 37n + 383      0 to 1,395  down       752 of 1,396  6.63 × usual  59.99
+        2  n² + 97n + 2459     0 to 1,365  down       571 of 1,366  5.24 × usual  44.25
+        3  n² + 685n + 117023  0 to 1,071  down       473 of 1,072  5.90 × usual  43.86
+        4  n² + 337n + 28283   0 to 1,245  down       521 of 1,246  5.43 × usual  43.38
+        5  n² + 85n + 1907     0 to 1,371  down       557 of 1,372  5.07 × usual  42.68
+
+        2 across and 2 down on a3: 554 × 469 mm, with cells 0.18 mm wide.
+
+        """,
+    }
+
+    expect file_names().size == 1 + 4
+  })
+}

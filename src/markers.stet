@@ -4,11 +4,14 @@ import ./geometry { Point, Rect }
 import ./pictures { Label, Outline, Patch, Picture }
 import ./ranking { Streak }
 
+// An outline is at least this wide inside. Around smaller cells, it runs over their neighbors.
+const narrowest_outline = 5
+
 // `cells` is the rectangle around the chart, which badges stay out of.
 pub fn add(edit picture: Picture, cells: Rect, streaks: [Streak], scale: Int) {
   grid = picture.grid
   half_cell = 0.5 * F64(grid.cell_width)
-  radius = max(half_cell, 2.5)
+  radius = max(half_cell, 0.5 * F64(narrowest_outline))
   thickness = max(0.75 * F64(scale), F64(grid.cell_width) / 16.0)
   badge_size = scale * (max(font.width("{streaks.size}"), font.digit_height) + 6)
   var badges = Badges { size: badge_size, keep_out: cells.grown(4 * scale) }
@@ -25,6 +28,7 @@ pub fn add(edit picture: Picture, cells: Rect, streaks: [Streak], scale: Int) {
     slide = heading.scale(radius - half_cell)
     (from, to) = (first + slide, last + slide)
     picture.add_outline(Outline { from, to, radius, thickness, color })
+    if grid.cell_width < narrowest_outline { picture.raised_rays.push(ray) }
 
     tip = to + heading.scale(radius + thickness)
     center = badges.place(tip, heading)

@@ -5,6 +5,7 @@ import ./geometry { Point, Rect }
 import ./grids { Grid }
 import ./inks { Color, Ink }
 import ./layouts { Cell }
+import ./rays { Ray }
 import ./themes { Theme }
 
 pub data Patch { rect: Rect, color: Color }
@@ -56,7 +57,8 @@ pub fn Outline.may_show_in(self, window: Rect) -> Bool {
   @bounds().overlaps(window) and @distance_to(window.center()) <= half_diagonal + @outer_radius()
 }
 
-// `inks` has one for each of the chart's numbers, and `frame` is the edge of the paper.
+// `inks` has one for each of the chart's numbers, and `frame` is the edge of the paper. Outlines
+// pass behind every cell of the `raised_rays`.
 pub data Picture {
   chart: Chart,
   grid: Grid,
@@ -64,6 +66,7 @@ pub data Picture {
   theme: Theme,
   frame: Rect,
   outlines: List<Outline> = [],
+  raised_rays: List<Ray> = [],
   patches: List<Patch> = [],
   labels: List<Label> = [],
 }
@@ -85,7 +88,8 @@ pub fn Picture.add_label(edit self, take label: Label) {
 }
 
 // Returns the inks to draw before the outlines, and those to draw after. Primes go on top however
-// large they are, since there's no limit to how many outlines may cross one.
+// large they are, since there's no limit to how many outlines may cross one. The raised rays' cells
+// of the first inks are drawn again after the outlines.
 pub fn ink_layers() -> (List<Ink>, List<Ink>) {
   claim every ink: Ink { result.0.has(ink) != ink.means_prime }
   claim every ink: Ink { result.1.has(ink) == ink.means_prime }
@@ -111,6 +115,22 @@ pub fn Picture.each_cell_in<E>(self, window: Rect, ink: Ink, visit: fn(Rect) fai
     for x in max(leftmost, -reach)..=min(rightmost, reach) {
       number = @chart.number_at(Cell { x, y }) else continue
       if @inks[number - @chart.first] == ink { visit(@grid.place(Cell { x, y })) }
+    }
+  }
+}
+
+// The same for just the cells of the raised rays. Where rays cross, a cell is visited for each.
+pub fn Picture.each_raised_cell_in<E>(self, window: Rect, ink: Ink, visit: fn(Rect) fails E) {
+  for ray in @raised_rays {
+    bounds = @grid.place(ray.origin).union(@grid.place(ray.cell(ray.length - 1)))
+    if not bounds.overlaps(window) { continue }
+
+    for n in 0..ray.length {
+      cell = @grid.place(ray.cell(n))
+      if not cell.overlaps(window) { continue }
+
+      number = @chart.number_at(ray.cell(n)) else panic("a ray stays on its chart")
+      if @inks[number - @chart.first] == ink { visit(cell) }
     }
   }
 }

@@ -2,6 +2,7 @@
 import vectors { vec2 }
 import ./font
 import ./geometry { Rect, pixel_of }
+import ./grids { Grid }
 import ./inks { Color, Ink }
 import ./pictures { Label, Outline, Picture }
 
@@ -36,6 +37,7 @@ pub fn paint(picture: Picture) -> Canvas {
   (below, above) = pictures.ink_layers()
   for ink in below { canvas.paint_cells(picture, ink) }
   for outline in picture.outlines { canvas.paint_outline(outline) }
+  for ink in below { canvas.paint_raised_cells(picture, ink) }
   for ink in above { canvas.paint_cells(picture, ink) }
   for patch in picture.patches { canvas.fill(patch.rect, patch.color) }
   for label in picture.labels { canvas.paint_label(label) }
@@ -44,12 +46,19 @@ pub fn paint(picture: Picture) -> Canvas {
 
 fn Canvas.paint_cells(edit self, picture: Picture, ink: Ink) {
   color = picture.theme.ink_color(ink)
-  picture.each_cell(ink, cell => {
-    for line in 0..cell.height {
-      (left, right) = picture.grid.span(cell, line)
-      for x in left..right { @set(x, cell.top + line, color) }
-    }
-  })
+  picture.each_cell(ink, cell => @paint_cell(picture.grid, cell, color))
+}
+
+fn Canvas.paint_raised_cells(edit self, picture: Picture, ink: Ink) {
+  color = picture.theme.ink_color(ink)
+  picture.each_raised_cell_in(picture.frame, ink, cell => @paint_cell(picture.grid, cell, color))
+}
+
+fn Canvas.paint_cell(edit self, grid: Grid, cell: Rect, color: Color) {
+  for line in 0..cell.height {
+    (left, right) = grid.span(cell, line)
+    for x in left..right { @set(x, cell.top + line, color) }
+  }
 }
 
 // Edges aren't blended, so a pixel is either a number's color or an outline's.

@@ -121,9 +121,12 @@ test "no outline or badge hides part of a prime, at any size of cell" {
   expect hidden_pixels(chart, each(1, 2, 3, 5, 6, 7, 12, 25, 60), 9, 3, each(:primes, :twins)) == 0
 }
 
-test "an outline is painted all along its band, except over primes" {
+test "an outline is painted all along its band, except over primes and rays' small cells" {
   chart = Chart { layout: each(Layout.all), first: 1, last: 120 }
-  picture = Picture { ..picture_of(chart, each(1, 6, 25), top: 4), patches: [], labels: [] }
+  size = each(1, 6, 25)
+  picture = Picture { ..picture_of(chart, size, top: 4), patches: [], labels: [] }
+  on_rays =
+    samples.ray_numbers(chart, 4, 3).map(number => picture.grid.place(chart.cell_of(number)))
   bare = paint(Picture { ..picture, outlines: [] })
   for outline in picture.outlines {
     marked = paint(Picture { ..picture, outlines: [outline] })
@@ -132,7 +135,9 @@ test "an outline is painted all along its band, except over primes" {
       for x in around.left..around.right() {
         distance = outline.distance_to(vec2(F64(x) + 0.5, F64(y) + 0.5))
         under = bare.color_at(x, y)
-        shows = outline.radius <= distance <= outline.outer_radius() and under != Ink.prime.on_dark
+        is_behind = under == Ink.prime.on_dark
+          or (size == 1 and on_rays.has(Rect { left: x, top: y, width: 1, height: 1 }))
+        shows = outline.radius <= distance <= outline.outer_radius() and not is_behind
         expect marked.color_at(x, y) == if shows { outline.color } else { under }
       }
     }
@@ -219,6 +224,10 @@ test "a ray keeps its colors where the outline of a close one runs along it" {
 
   expect colors.count(color => color == Ink.prime.on_dark) == 558
   expect colors.count(color => color == Ink.not_prime.on_dark) == 790
+  for number in samples.ray_numbers(chart, 5, 707) {
+    pixel = picture.grid.place(chart.cell_of(number))
+    expect canvas.color_at(pixel.left, pixel.top) == color_check.key_color(number, [:primes], :dark)
+  }
 }
 
 test "outlines hide no part of a prime or of a ray's small cell, and do show everywhere else" (

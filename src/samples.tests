@@ -9,6 +9,11 @@ pub fn streaks_of(chart: Chart, top: Size, min_length: Int) -> List<Streak> {
   ranking.rank(chart, inks.primes_around(chart), min_length, top)
 }
 
+// The numbers on all the ranked rays.
+pub fn ray_numbers(chart: Chart, top: Size, min_length: Int) -> List<Int> {
+  streaks_of(chart, top, min_length).flat_map(streak => streak.ray.numbers(chart))
+}
+
 pub fn picture_of(
   chart: Chart,
   cell_size: Int,

@@ -67,12 +67,22 @@ fn trim_marks(top_left: Point, size: Point) -> Text {
 fn write_window<E>(picture: Picture, window: Rect, add: fn([u8]) fails E) {
   add(rect_element(picture.frame, picture.theme.background))
   (below, above) = pictures.ink_layers()
-  for ink in below { write_cells(picture, window, ink, add) }
+  for ink in below {
+    write_cells(picture, ink, visit => picture.each_cell_in(window, ink, visit), add)
+  }
+
   for outline in picture.outlines {
     if outline.may_show_in(window) { add(outline_element(outline)) }
   }
 
-  for ink in above { write_cells(picture, window, ink, add) }
+  for ink in below {
+    write_cells(picture, ink, visit => picture.each_raised_cell_in(window, ink, visit), add)
+  }
+
+  for ink in above {
+    write_cells(picture, ink, visit => picture.each_cell_in(window, ink, visit), add)
+  }
+
   for patch in picture.patches {
     if patch.rect.overlaps(window) { add(rect_element(patch.rect, patch.color)) }
   }
@@ -82,10 +92,15 @@ fn write_window<E>(picture: Picture, window: Rect, add: fn([u8]) fails E) {
   }
 }
 
-fn write_cells<E>(picture: Picture, window: Rect, ink: Ink, add: fn([u8]) fails E) {
+fn write_cells<E>(
+  picture: Picture,
+  ink: Ink,
+  each_cell: fn(fn(Rect) fails E) fails E,
+  add: fn([u8]) fails E,
+) {
   fill = hex(picture.theme.ink_color(ink))
   var written = 0
-  each_shape(picture, window, ink, shape => {
+  each_shape(picture.grid, each_cell, shape => {
     if written % shapes_per_path == 0 { add("<path fill='{fill}' d='") }
     add(shape)
     written += 1
@@ -96,13 +111,11 @@ fn write_cells<E>(picture: Picture, window: Rect, ink: Ink, add: fn([u8]) fails 
 }
 
 // Rectangular cells that follow each other in a line make one shape, for a much smaller file.
-fn each_shape<E>(picture: Picture, window: Rect, ink: Ink, visit: fn(Str) fails E) {
-  if picture.grid.tip > 0 {
-    return picture.each_cell_in(window, ink, cell => visit(hexagon(cell, picture.grid)))
-  }
+fn each_shape<E>(grid: Grid, each_cell: fn(fn(Rect) fails E) fails E, visit: fn(Str) fails E) {
+  if grid.tip > 0 { return each_cell(cell => visit(hexagon(cell, grid))) }
 
   var pending: Rect? = none
-  picture.each_cell_in(window, ink, cell => {
+  each_cell(cell => {
     joined = pending?.joined_with(cell)
     if joined is none and pending is some(run) { visit(rectangle(run)) }
     pending = joined else cell

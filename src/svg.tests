@@ -373,6 +373,20 @@ fn pixels_over_outlines(source: Str, window: Rect) -> Map<(Int, Int), Color> {
   pixels
 }
 
+// The same for all the sheets that show part of the chart.
+fn pixels_on_sheets(picture: Picture, paper: Paper, across: Across) -> Map<(Int, Int), Color> {
+  wall = Wall { paper, across, poster: picture.frame }
+  var pixels = Map<(Int, Int), Color>()
+  for sheet in wall.sheets() {
+    if not sheet.piece.overlaps(picture.grid.bounds(picture.chart)) { continue }
+    for pixel, color in pixels_over_outlines(sheet_parts(picture, wall, sheet).1, sheet.piece) {
+      pixels[pixel] = color
+    }
+  }
+
+  pixels
+}
+
 test "primes and rays' small cells go over the outlines, on the poster and on its sheets" (
   marked: MarkedChart,
   across: Across,
@@ -383,14 +397,18 @@ test "primes and rays' small cells go over the outlines, on the poster and on it
     expect pixels_over_outlines(source_of(picture), picture.frame) == clear
   }
 
-  wall = Wall { paper: :a4, across, poster: picture.frame }
-  var on_sheets = Map<(Int, Int), Color>()
-  for sheet in wall.sheets() {
-    if not sheet.piece.overlaps(picture.grid.bounds(picture.chart)) { continue }
-    for pixel, color in pixels_over_outlines(sheet_parts(picture, wall, sheet).1, sheet.piece) {
-      on_sheets[pixel] = color
-    }
-  }
-
+  on_sheets = pixels_on_sheets(picture, :a4, across)
   for pixel, color in clear { expect on_sheets.get(pixel) == color }
+}
+
+test "on sheets, five close rays keep the colors of their counts of divisors" {
+  set_time_limit(120s)
+  chart = Chart { layout: :triangle, first: 59, last: 2_000_058 }
+  picture = picture_of(chart, 1, 5, :divisors, 707, :light)
+  on_sheets = pixels_on_sheets(picture, :a3, 2)
+  for number in samples.ray_numbers(chart, 5, 707) {
+    cell = picture.grid.place(chart.cell_of(number))
+    expect on_sheets.get((cell.left, cell.top))
+      == color_check.key_color(number, [:divisors], :light)
+  }
 }
