@@ -715,3 +715,49 @@ test "close rays are ranked and saved, in one picture and on sheets" with scenar
     expect file_names().size == 1 + 4
   })
 }
+
+const one_sheet = "1 across and 1 down on a4: 190 × 230 mm, with cells 17.46 mm wide.\n"
+
+test "sheets are saved in a folder whose name ends in /." with scenarios {
+  with_tool(() => {
+    kept = ["walls/wall-r02-c01.svg", "wall-r01-c01.svg"]
+    write_files(kept, "keep\n")
+    write_files(["walls/wall-r01-c01.svg"], "old\n")
+    expect run_command("--count 100 --top 1 --paper a4 --out walls/./wall.svg")
+      == CommandResult { stdout: "{hundred_report}\n{one_sheet}" }
+    expect saved_text("walls/wall-r01-c01.svg").starts_with("<svg")
+    expect kept.all(name => saved_text(name) == "keep\n") and file_names().size == 3
+
+    size = "2 across and 2 down on letter: 392 × 475 mm, with cells 36.01 mm wide."
+    expect run_command("--count 100 --top 1 --paper letter --across 2 --out ././wall.ppm")
+      == CommandResult { stdout: "{hundred_report}\n{size}\n" }
+    expect read_file_bytes("wall-r02-c02.ppm") is not none and file_names().size == 3 + 4
+  })
+}
+
+test "--clean works in a folder whose name ends in /./" with scenarios {
+  with_tool(() => {
+    write_files(["wall-r03-c01.svg"], "keep\n")
+    for place in ["r01-c01", "r01-c02", "r02-c01"] {
+      scenarios.write_file("walls/wall-{place}.svg", "old\n")
+    }
+
+    expect run_command("--count 100 --top 1 --paper a4 --out walls/.//wall.svg --clean")
+      == CommandResult { stdout: "{hundred_report}\n{one_sheet}Removed 2 leftover sheets.\n" }
+    expect saved_text("walls/wall-r01-c01.svg").starts_with("<svg")
+    expect saved_text("wall-r03-c01.svg") == "keep\n" and file_names().size == 2
+  })
+}
+
+test "a missing folder whose name ends in /. is called missing, and isn't made" with scenarios {
+  with_tool(() => {
+    write_files(["wall-r01-c01.svg"], "keep\n")
+    expect run_command("--count 100 --top 1 --paper a4 --out missing/./wall.svg") == CommandResult {
+      exit_code: 1,
+      stderr: "primewall: \"missing/wall-r01-c01.svg\": no such file or folder\n",
+    }
+
+    expect meddle(() => io.list_names(".")) == ["wall-r01-c01.svg"]
+    expect saved_text("wall-r01-c01.svg") == "keep\n"
+  })
+}
