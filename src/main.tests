@@ -761,3 +761,40 @@ test "a missing folder whose name ends in /. is called missing, and isn't made" 
     expect saved_text("wall-r01-c01.svg") == "keep\n"
   })
 }
+
+// One part of a path. `link` leads to walls/inner, and `nothing` makes a double or leading slash.
+table Step | text: Str {
+  nothing  | ""
+  dot      | "."
+  up       | ".."
+  walls    | "walls"
+  link     | "link"
+}
+
+test "however a folder is spelled, sheets and --clean go where one picture does" with scenarios {
+  set_time_limit(120s)
+  steps = List.filled_by(each(0..=3), _ => each(Step.all))
+  folder = each("", "/here/") + steps.map(step => "{step.text}/").join("")
+  command = "--count 9 --cell-size 1 --top 0 --out {folder}wall.svg"
+  with_tool(() => {
+    meddle(() => {
+      io.make_folders("walls/inner")
+      file_details.make_symlink("walls/inner", "link")
+    })
+
+    one = run_command(command)
+    if one.exit_code != 0 {
+      sheets = run_command("{command} --paper a4 --clean")
+      expect sheets.exit_code == one.exit_code and file_names().is_empty()
+      expect sheets.stderr.cut_last(':').1 == one.stderr.cut_last(':').1
+      return
+    }
+
+    [picture] = file_names() else panic("one picture is one file")
+    stem = picture.trim_suffix(".svg")
+    write_files(["{stem}-r01-c01.svg", "{stem}-r02-c01.svg"], "old\n")
+    expect run_command("{command} --paper a4 --clean").exit_code == 0
+    expect file_names().sorted() == ["{stem}-r01-c01.svg", picture]
+    expect saved_text("{stem}-r01-c01.svg").starts_with("<svg")
+  })
+}
