@@ -18,6 +18,7 @@
 12. After `--clean` succeeds, the only sheets of that name in the folder are the new wall's, and the printed count is the number that it removed.
 13. A run that fails before its new wall is in place destroys no old sheet.
 14. No run replaces or removes a read-only sheet. One that nobody has permission to write is read-only even for root.
+15. Where sheets are saved doesn't depend on how their folder is spelled. Every spelling that works for one picture works for sheets, and for `--clean`.
 
 ## Other rules
 - Spirals run counterclockwise from the center. The triangle's rows have 1, 3, 5 and so on numbers, from left to right. The count is kept exactly, so the last ring or row may be partly filled.

@@ -79,7 +79,7 @@ fn leftovers_among(found: [Text], names: [Text], cleared: Set<Text>) -> List<Tex
 
 // Returns none on a disk that has no locks.
 fn lock(folder: Path) -> io.Lock? {
-  io.lock("{folder}/") catch io.Error { reason: :unsupported, .. } { none }
+  io.Folder.open_to_edit(folder).lock() catch io.Error { reason: :unsupported, .. } { none }
 }
 
 type FileSet { folder: Path, hidden: Path, names: [Text], leftovers: List<Text> = [] }

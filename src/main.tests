@@ -752,12 +752,13 @@ test "--clean works in a folder whose name ends in /./" with scenarios {
 test "a missing folder whose name ends in /. is called missing, and isn't made" with scenarios {
   with_tool(() => {
     write_files(["wall-r01-c01.svg"], "keep\n")
+    before = meddle(() => io.list_names("."))
     expect run_command("--count 100 --top 1 --paper a4 --out missing/./wall.svg") == CommandResult {
       exit_code: 1,
       stderr: "primewall: \"missing/wall-r01-c01.svg\": no such file or folder\n",
     }
 
-    expect meddle(() => io.list_names(".")) == ["wall-r01-c01.svg"]
+    expect meddle(() => io.list_names(".")) == before
     expect saved_text("wall-r01-c01.svg") == "keep\n"
   })
 }
