@@ -799,3 +799,27 @@ test "however a folder is spelled, sheets and --clean go where one picture does"
     expect saved_text("{stem}-r01-c01.svg").starts_with("<svg")
   })
 }
+
+fn waiting_in(folder: Str) -> Text {
+  "primewall: waiting for another run that is saving sheets in {folder}\n"
+}
+
+test "a run that's held up by a suspended one says so, and Ctrl-C stops it" with scenarios {
+  with_tool(() => {
+    scenarios.write_file("term/notes.txt", "old")
+    scenarios.set_disk_fault(:slow(1s))
+    suspended = scenarios.start_command("{small_wall} --out term/wall.svg")
+    scenarios.wait(500ms)
+    suspended.signal(:stop)
+
+    waiting = scenarios.start_command("{small_wall} --out term/other.svg")
+    scenarios.wait(15s)
+    expect waiting.stderr() == waiting_in("term") and waiting.exit_code() is none
+    waiting.signal(:int)
+    expect waiting.wait_for_exit(1s) == 130 and waiting.stdout() == ""
+
+    suspended.signal(:cont)
+    expect suspended.wait_for_exit(30s) == 0 and suspended.stderr() == ""
+    expect not file_names().any(name => name.contains("other"))
+  })
+}
