@@ -823,3 +823,33 @@ test "a run that's held up by a suspended one says so, and Ctrl-C stops it" with
     expect not file_names().any(name => name.contains("other"))
   })
 }
+
+test "however long it waits, a run says just that, once and in time, and then saves"
+    with scenarios {
+  set_time_limit(120s)
+  held_for = each(11s, 25s, 130m, 9s, 1s, 0s)
+  folders: List<Path> = [".", "term", "/here/café"]
+  path = each(folders)
+  folder = path.display()
+  prefix = if folder == "." { "" } else { "{folder}/" }
+  with_tool(() => {
+    scenarios.write_file("{prefix}notes.txt", "old")
+    command = "{small_wall} --out {prefix}wall.svg"
+    alone = run_command(command)
+    expect (alone.exit_code, alone.stderr) == (0, "")
+
+    // This takes the turn, as a run that's saving does.
+    waiting = meddle(() => {
+      _turn = io.lock("{path}/")
+      started = scenarios.start_command(command)
+      scenarios.wait(min(held_for, 10s))
+      if held_for >= 10s { expect started.stderr() == waiting_in(folder) }
+      scenarios.wait(held_for - min(held_for, 10s))
+      expect started.exit_code() is none
+      started
+    })
+
+    expect waiting.wait_for_exit(10s) == 0 and waiting.stdout() == alone.stdout
+    expect waiting.stderr() == if held_for > 2s { waiting_in(folder) } else { "" }
+  })
+}
