@@ -40,7 +40,7 @@
 - Needing more than 99 rows is a wrong option even without `--out`. It's only found after the sieving, since the key and the ranking add to the poster's height.
 - A sheet can't be written if its name is taken by a folder, a link, a pipe or a read-only file. A link isn't followed, since no other file may change.
 - A leftover can't be removed if it's a folder, a link, a pipe or a read-only file. If there are several, only the first is named.
-- Runs that save sheets in the same folder take turns, and each looks for leftovers when its turn comes.
+- Runs that save sheets in the same folder take turns, and each looks for leftovers when its turn comes. One that has waited two seconds says so, once, and waits with no limit. A shorter wait is silent.
 - If the disk fails again while the old sheets are being put back, those that remain are kept in a hidden folder, and the message names it. If a hidden folder can't be removed, the run says so, and its exit code doesn't change, unless a leftover is still in it.
 - If the hidden folder is deleted before the new wall is in place, the run fails, and keeps every old sheet that wasn't in it. If any old sheet or leftover was, the run says that old sheets are lost.
 - Leftovers move to the hidden folder with the old sheets, and are deleted once the new ones are saved. If the disk fails just then, the run names the leftover in that folder, prints no ranking and exits with 1, and the new set stays.

@@ -8,11 +8,15 @@
 import file_details
 import io
 import sockets
+import system
 import tasks
 import unix { SignalKind }
 
 // Asking for a signal takes longer than writing one of an SVG's shapes.
 const bytes_between_checks = 1 << 16
+
+// A run that waits any longer for its turn says why.
+const quiet_wait = 2s
 
 // `fill` writes the file at an index in `names`. A failure names the file that couldn't be saved or
 // removed. A file that's named in `cleared` but not in `names` is a leftover, and this returns how
@@ -77,9 +81,24 @@ fn leftovers_among(found: [Text], names: [Text], cleared: Set<Text>) -> List<Tex
   found.filter(name => cleared.has(name) and not names.has(name))
 }
 
-// Returns none on a disk that has no locks.
+// Waits for as long as it takes. Returns none on a disk that has no locks.
 fn lock(folder: Path) -> io.Lock? {
-  io.Folder.open_to_edit(folder).lock() catch io.Error { reason: :unsupported, .. } { none }
+  opened = io.Folder.open_to_edit(folder)
+  var has_spoken = false
+  loop {
+    // A wait with no end would have the library print advice of its own, which doesn't fit here.
+    return opened.lock(if has_spoken { 1h } else { quiet_wait }) catch e {
+      if e.reason is :unsupported { return none }
+      if e.reason is not :busy { fail e }
+      if not has_spoken {
+        name = system.unquoted_line(folder.display())
+        Log.line("primewall: waiting for another run that is saving sheets in {name}")
+      }
+
+      has_spoken = true
+      continue
+    }
+  }
 }
 
 type FileSet { folder: Path, hidden: Path, names: [Text], leftovers: List<Text> = [] }
