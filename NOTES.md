@@ -1,7 +1,7 @@
 # Notes
 
 ## Open questions
-- If a leftover can't be removed, should the new sheets be saved anyway? The ticket for `--clean` removes leftovers "once the new sheets are saved", and exits with 1 if it can't. That failed run would leave old sheets beside new ones, against rule 10. So for now nothing is saved or removed, and the old wall stays whole.
+None.
 
 ## Rules that must always hold
 1. Every number in the range has exactly one cell, and no two share one.
@@ -15,7 +15,7 @@
 9. Trimmed and put together, the sheets are exactly the poster. No part is missing, and none appears twice.
 10. A failed run never leaves a mix of old and new sheets.
 11. `--clean` removes nothing but leftovers. A leftover is in the sheets' folder, under exactly a name that this `--out` could give a sheet, in rows 01 to 99 and columns 01 to 20, but that the new wall doesn't use.
-12. After `--clean` succeeds, the only sheets of that name in the folder are the new wall's, and the printed count is the number that it removed.
+12. `--clean` answers for the leftovers that are there when its turn comes. After it succeeds, none of those remains, and the printed count is the number that it removed. One that arrives later may stay.
 13. A run that fails before its new wall is in place destroys no old sheet.
 14. No run replaces or removes a read-only sheet. One that nobody has permission to write is read-only even for root.
 15. Where sheets are saved doesn't depend on how their folder is spelled. Every spelling that works for one picture works for sheets, and for `--clean`.
@@ -39,8 +39,9 @@
 - The printed size is the poster's own, and not that of the sheets together. Halves round up.
 - Needing more than 99 rows is a wrong option even without `--out`. It's only found after the sieving, since the key and the ranking add to the poster's height.
 - A sheet can't be written if its name is taken by a folder, a link, a pipe or a read-only file. A link isn't followed, since no other file may change.
+- If a leftover can't be removed, nothing is saved or removed, and the old wall stays whole.
 - A leftover can't be removed if it's a folder, a link, a pipe or a read-only file. If there are several, only the first is named.
-- Runs that save sheets in the same folder take turns, and each looks for leftovers when its turn comes. One that has waited two seconds says so, once, and waits with no limit. A shorter wait is silent.
+- Runs that save sheets in the same folder take turns. One that has waited two seconds says so, once, and waits with no limit. A shorter wait is silent.
 - If the disk fails again while the old sheets are being put back, those that remain are kept in a hidden folder, and the message names it. If a hidden folder can't be removed, the run says so, and its exit code doesn't change, unless a leftover is still in it.
 - If the hidden folder is deleted before the new wall is in place, the run fails, and keeps every old sheet that wasn't in it. If any old sheet or leftover was, the run says that old sheets are lost.
 - Leftovers move to the hidden folder with the old sheets, and are deleted once the new ones are saved. If the disk fails just then, the run names the leftover in that folder, prints no ranking and exits with 1, and the new set stays.
