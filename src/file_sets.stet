@@ -124,7 +124,12 @@ fn FileSet.save(self, fill: fn(Int, fn([u8]) fails io.Error) fails io.Error) -> 
   @each_of(@names + @leftovers, (_, name) => { _ = has_old_file(@place(name)) })
   {
     @blaming(@names[0], () => file_details.make_folder(@hidden, 0o700))
-    @each_of(@names, (at, name) => io.stage_with(@place(name), @draft(at), add => fill(at, add)))
+    @each_of(@names, (at, name) => {
+      // Syncing a deleted file that's still open makes the library warn of a loss, so this closes
+      // the draft first.
+      io.stage_with(@place(name), @draft(at), durable: false, add => fill(at, add))
+      io.sync(@draft(at))
+    })
   } catch e {
     _ = @remove_hidden()
     fail e
