@@ -3,8 +3,7 @@
 // The new files are first written in a hidden folder. Then all the old ones move out, before any
 // new one moves in, so that not even a run that's killed outright leaves some of each.
 // Leftovers, the old files that no new one replaces, move out and go back with the rest.
-// Someone may delete the hidden folder at any time, so a file that's missing from it proves
-// nothing.
+// The hidden folder may be deleted at any time, so a draft that's gone may never have moved in.
 import file_details
 import io
 import sockets
@@ -221,12 +220,11 @@ fn FileSet.swap_back(self, edit moves: Moves) {
 
   io.sync(@folder) catch _ {}
   for name in @names + @leftovers {
-    if not io.exists(@backup(name)) { continue }
-    io.rename(
-      @backup(name),
-      @place(name),
-      durable: false,
-    ) catch io.Error { reason: :missing, .. } {}
+    backup = @backup(name)
+    if not io.exists(backup) { continue }
+
+    // It may be deleted even now, and the others still have to go back.
+    io.rename(backup, @place(name), durable: false) catch io.Error { reason: :missing, .. } {}
   }
 
   io.sync(@folder) catch _ {}
@@ -242,7 +240,7 @@ fn FileSet.has_lost(self, moves: Moves) -> Bool {
   false
 }
 
-// The set is whole by now, old or new, so a failure here is only logged, and returns false.
+// Nothing in it is needed by now, so a failure here is only logged, and returns false.
 fn FileSet.remove_hidden(self) -> Bool {
   io.remove_tree(@hidden, durable: false) catch e {
     Log.line("primewall: couldn't remove {e}")
