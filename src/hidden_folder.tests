@@ -4,6 +4,7 @@ import io
 import sim
 import server/scenarios { run_command }
 import ./file_sets
+import ./machine { hidden_folder_in, on_machine }
 
 // `b` has no old file, `d` and `e` are leftovers, and `other` isn't in the set.
 const old_set: List<Text> = ["a: old", "c: old", "d: old", "e: old", "other: old"]
@@ -20,10 +21,6 @@ fn save_new_set() -> u8 {
   }
 
   0
-}
-
-fn on_machine<R>(action: fn() -> R fails io.Error) -> R {
-  scenarios.main_host().run_function(() => action() catch e { panic("{e}") })
 }
 
 fn name_of(entry: Str) -> Str { entry.cut(':').0 }
@@ -56,9 +53,8 @@ type Deletion = whole_folder | drafts | old_files | first_file | last_file
 
 // Returns the names of the files that it deleted.
 fn delete_hidden(deletion: Deletion) -> List<Text> {
-  shown = io.list_names("wall")
-  hidden = shown.first_where(name => name.starts_with(".saving~")) else return []
-  found = io.list_names("wall/{hidden}")
+  hidden = hidden_folder_in("wall") else return []
+  found = io.list_names(hidden)
   chosen: List<Text> = match deletion {
     :whole_folder => found
     :drafts => found.filter(name => name.ends_with(".new"))
@@ -67,8 +63,8 @@ fn delete_hidden(deletion: Deletion) -> List<Text> {
     :last_file => found.last_items(1)
   }
 
-  for name in chosen { io.remove("wall/{hidden}/{name}", durable: false) }
-  if deletion == :whole_folder { io.remove("wall/{hidden}", durable: false) }
+  for name in chosen { io.remove("{hidden}/{name}", durable: false) }
+  if deletion == :whole_folder { io.remove(hidden, durable: false) }
   chosen
 }
 

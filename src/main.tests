@@ -3,6 +3,7 @@ import file_details
 import sim
 import unix { SignalKind }
 import server/scenarios { CommandResult, read_file_bytes, run_command }
+import ./machine { file_names, files_in, hidden_folder_in, on_machine, saved_text, write_files }
 import ./samples
 
 fn with_tool(scene: fn()) { scenarios.run(main, autostart: false, scene) }
@@ -189,8 +190,6 @@ test "the poster's table is the printed one, row for row" with scenarios {
   })
 }
 
-fn file_names() -> List<Text> { scenarios.main_host().edit_disk(disk => disk.files.keys()) }
-
 const hundred_report = """
   1 to 100 in a square spiral: 25 of 100 prime.
   The richest rays of at least 3 cells:
@@ -273,8 +272,6 @@ test "the picture is dark unless --theme says light, and the text is the same" w
     expect read_file_bytes("white.ppm") is some(saved) and saved.last() == u8(paper)
   })
 }
-
-fn saved_text(name: Str) -> Text { scenarios.read_file(name) else panic("it wasn't saved") }
 
 const million_report = """
   1 to 1,000,000 in a square spiral: 78,498 of 1,000,000 prime.
@@ -427,15 +424,6 @@ test "--help lists the options for sheets" with scenarios {
   })
 }
 
-// Everything in the folder `term`, even a hidden folder, with each file's contents.
-fn term_files() -> List<(Text, List<u8>)> {
-  names = scenarios.main_host().run_function(() => {
-    io.list_names("term") catch _ { panic("it can't be listed") }
-  })
-
-  names.map(name => ("term/{name}", read_file_bytes("term/{name}") else []))
-}
-
 const small_wall = "--count 9 --cell-size 1 --top 0 --paper a4 --across 3"
 
 test "whenever signals come, they leave the old sheets or the new ones, and no other file"
@@ -445,7 +433,7 @@ test "whenever signals come, they leave the old sheets or the new ones, and no o
   with_tool(() => {
     scenarios.write_file("term/notes.txt", "old")
     expect run_command(command).exit_code == 0
-    new_set = term_files()
+    new_set = files_in("term")
     old_set = new_set.map(((name, _)) => (name, copy "old".bytes))
     var outcomes = Set<Bool>()
 
@@ -461,8 +449,8 @@ test "whenever signals come, they leave the old sheets or the new ones, and no o
       scenarios.wait(300ms)
       if running.exit_code() is none { running.signal(:int) }
       expect running.wait_for_exit(30s) is some(code) and code > 128
-      expect running.stdout() == "" and (term_files() == old_set or term_files() == new_set)
-      outcomes.add(term_files() == new_set)
+      expect running.stdout() == "" and (files_in("term") == old_set or files_in("term") == new_set)
+      outcomes.add(files_in("term") == new_set)
     }
 
     expect outcomes.size == 2
@@ -498,10 +486,6 @@ test "--clean removes the 16 sheets that a larger wall left, and then finds none
       }
     }
   })
-}
-
-fn write_files(names: [Str], text: Str) {
-  for name in names { scenarios.write_file(name, text) }
 }
 
 test "--clean keeps every name that's only like a sheet's" with scenarios {
@@ -576,7 +560,7 @@ test "whenever a signal comes, the leftovers stay with the old sheets, or are go
   with_tool(() => {
     scenarios.write_file("term/notes.txt", "old")
     expect run_command(command).exit_code == 0
-    new_set = term_files()
+    new_set = files_in("term")
     old_set =
       (new_set + [("term/wall-r99-c20.svg", [])]).map(((name, _)) => (name, copy "old".bytes))
     var outcomes = Set<Bool>()
@@ -591,8 +575,8 @@ test "whenever a signal comes, the leftovers stay with the old sheets, or are go
 
       running.signal(:int)
       expect running.wait_for_exit(30s) == 130 and running.stdout() == ""
-      expect term_files() == old_set or term_files() == new_set
-      outcomes.add(term_files() == new_set)
+      expect files_in("term") == old_set or files_in("term") == new_set
+      outcomes.add(files_in("term") == new_set)
     }
 
     expect outcomes.size == 2
@@ -610,17 +594,6 @@ test "a run with --clean takes turns with one that saves a larger wall" with sce
   })
 }
 
-// Does something to the disk between two steps of a run, as another program might.
-fn meddle<R>(action: fn() -> R fails io.Error) -> R {
-  scenarios.main_host().run_function(() => action() catch e { panic("it couldn't meddle: {e}") })
-}
-
-fn hidden_folder() -> Path? {
-  names = io.list_names("term")
-  name = try names.first_where(name => name.starts_with(".saving~"))
-  "term/{name}"
-}
-
 // A save of four sheets makes fewer file operations than this.
 const most_operations = 150
 
@@ -630,7 +603,7 @@ test "if the hidden folder goes after the last sheet is written, the old wall st
   with_tool(() => {
     scenarios.write_file("term/notes.txt", "old")
     expect run_command("--count 100 {wall}").exit_code == 0
-    old_set = term_files()
+    old_set = files_in("term")
 
     // The folder goes at each step from the last draft's creation until an old sheet moves.
     var messages = List<Text>()
@@ -640,8 +613,8 @@ test "if the hidden folder goes after the last sheet is written, the old wall st
         operation,
         1m,
         () => run_command("--count 200 {wall}"),
-        _ => meddle(() => {
-          hidden = hidden_folder() else return false
+        _ => on_machine(() => {
+          hidden = hidden_folder_in("term") else return false
           if io.list_names(hidden) != ["0.new", "1.new", "2.new", "3.new"] { return false }
           if not old_set.all(((name, bytes)) => read_file_bytes(name) == bytes) { return false }
           io.remove_tree(hidden, durable: false)
@@ -651,8 +624,8 @@ test "if the hidden folder goes after the last sheet is written, the old wall st
 
       if was_deleted != true { continue }
       expect (ran.exit_code, ran.stdout) == (1, "")
-      expect term_files().map(file => file.0) == old_set.map(file => file.0)
-      expect term_files() == old_set
+      expect files_in("term").map(file => file.0) == old_set.map(file => file.0)
+      expect files_in("term") == old_set
       messages.push(ran.stderr)
     }
 
@@ -664,7 +637,7 @@ test "a read-only sheet is named, even for root, and no file changes" with scena
   clean = each("", "--clean")
   with_tool(() => {
     scenarios.write_file("wall-r01-c01.svg", "keep\n")
-    meddle(() => file_details.chmod("wall-r01-c01.svg", 0o444))
+    on_machine(() => file_details.chmod("wall-r01-c01.svg", 0o444))
     scenarios.main_host().edit_disk(disk => { disk.ignores_modes = true })
     expect run_command("--count 100 --paper a4 --out wall.svg {clean}") == CommandResult {
       exit_code: 1,
@@ -752,13 +725,13 @@ test "--clean works in a folder whose name ends in /./" with scenarios {
 test "a missing folder whose name ends in /. is called missing, and isn't made" with scenarios {
   with_tool(() => {
     write_files(["wall-r01-c01.svg"], "keep\n")
-    before = meddle(() => io.list_names("."))
+    before = on_machine(() => io.list_names("."))
     expect run_command("--count 100 --top 1 --paper a4 --out missing/./wall.svg") == CommandResult {
       exit_code: 1,
       stderr: "primewall: \"missing/wall-r01-c01.svg\": no such file or folder\n",
     }
 
-    expect meddle(() => io.list_names(".")) == before
+    expect on_machine(() => io.list_names(".")) == before
     expect saved_text("wall-r01-c01.svg") == "keep\n"
   })
 }
@@ -778,7 +751,7 @@ test "however a folder is spelled, sheets and --clean go where one picture does"
   folder = each("", "/here/") + steps.map(step => "{step.text}/").join("")
   command = "--count 9 --cell-size 1 --top 0 --out {folder}wall.svg"
   with_tool(() => {
-    meddle(() => {
+    on_machine(() => {
       io.make_folders("walls/inner")
       file_details.make_symlink("walls/inner", "link")
     })
@@ -839,7 +812,7 @@ test "however long it waits, a run says just that, once and in time, and then sa
     expect (alone.exit_code, alone.stderr) == (0, "")
 
     // This takes the turn, as a run that's saving does.
-    waiting = meddle(() => {
+    waiting = on_machine(() => {
       _turn = io.lock("{path}/")
       started = scenarios.start_command(command)
       scenarios.wait(min(held_for, 10s))
