@@ -227,9 +227,12 @@ test "a name that misleads is refused, and no file is made or changed" with scen
   })
 }
 
-test "--help says which names need a --format" with scenarios {
+test "--help says which names need a --format, and lists the options for sheets" with scenarios {
   with_tool(() => {
-    expect run_command("--help").stdout.contains("must end in .svg or .ppm")
+    help = run_command("--help").stdout
+    expect help.contains("must end in .svg or .ppm")
+    expect ["--paper", "letter", "--across", "--theme", "light"].all(word => help.contains(word))
+    expect help.contains("\n  --clean ")
   })
 }
 
@@ -417,24 +420,20 @@ test "a sheet that can't be written is named, and none is saved" with scenarios 
   })
 }
 
-test "--help lists the options for sheets" with scenarios {
-  with_tool(() => {
-    help = run_command("--help").stdout
-    expect ["--paper", "letter", "--across", "--theme", "light"].all(word => help.contains(word))
-  })
-}
-
 const small_wall = "--count 9 --cell-size 1 --top 0 --paper a4 --across 3"
 
-test "whenever signals come, they leave the old sheets or the new ones, and no other file"
+test "whenever signals come, they leave the old sheets and leftovers, or just the new sheets"
     with scenarios {
-  command = "{small_wall} --out term/wall.{each(Format.all)}"
+  (format, cleans) = (each(Format.all), each(false, true))
   signal = each(SignalKind.int, SignalKind.term, SignalKind.hup)
+  is_impatient = each(false, true)  // If so, a Ctrl-C follows the signal.
+  command = "{small_wall} --out term/wall.{format} {if cleans { "--clean" } else { "" }}"
+  leftovers: List<Text> = if cleans { ["term/wall-r99-c20.{format}"] } else { [] }
   with_tool(() => {
     scenarios.write_file("term/notes.txt", "old")
     expect run_command(command).exit_code == 0
     new_set = files_in("term")
-    old_set = new_set.map(((name, _)) => (name, copy "old".bytes))
+    old_set = (new_set.map(file => file.0) + leftovers).map(name => (name, copy "old".bytes))
     var outcomes = Set<Bool>()
 
     // Each sync now takes a second, so the first signal comes after each of them in turn.
@@ -447,9 +446,9 @@ test "whenever signals come, they leave the old sheets or the new ones, and no o
 
       running.signal(signal)
       scenarios.wait(300ms)
-      if running.exit_code() is none { running.signal(:int) }
-      expect running.wait_for_exit(30s) is some(code) and code > 128
-      expect running.stdout() == "" and (files_in("term") == old_set or files_in("term") == new_set)
+      if is_impatient and running.exit_code() is none { running.signal(:int) }
+      expect running.wait_for_exit(30s) == Int(signal.exit_code()) and running.stdout() == ""
+      expect files_in("term") == old_set or files_in("term") == new_set
       outcomes.add(files_in("term") == new_set)
     }
 
@@ -548,38 +547,6 @@ test "a leftover that can't be removed is named, and the old wall stays whole" w
 
     expect file_names().map(name => saved_text(name)) == ["old\n", "old\n", "old\n"]
     expect run_command(command).exit_code == 0 and file_names().size == 3
-  })
-}
-
-test "--help lists --clean" with scenarios {
-  with_tool(() => { expect run_command("--help").stdout.contains("\n  --clean ") })
-}
-
-test "whenever a signal comes, the leftovers stay with the old sheets, or are gone" with scenarios {
-  command = "{small_wall} --out term/wall.svg --clean"
-  with_tool(() => {
-    scenarios.write_file("term/notes.txt", "old")
-    expect run_command(command).exit_code == 0
-    new_set = files_in("term")
-    old_set =
-      (new_set + [("term/wall-r99-c20.svg", [])]).map(((name, _)) => (name, copy "old".bytes))
-    var outcomes = Set<Bool>()
-
-    // Each sync now takes a second, so the signal comes after each of them in turn.
-    scenarios.set_disk_fault(:slow(1s))
-    for seconds in 0..20 {
-      for (name, contents) in old_set { scenarios.write_file(name, contents) }
-      running = scenarios.start_command(command)
-      scenarios.wait(1s * seconds + 500ms)
-      if running.exit_code() is not none { break }
-
-      running.signal(:int)
-      expect running.wait_for_exit(30s) == 130 and running.stdout() == ""
-      expect files_in("term") == old_set or files_in("term") == new_set
-      outcomes.add(files_in("term") == new_set)
-    }
-
-    expect outcomes.size == 2
   })
 }
 
