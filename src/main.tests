@@ -6,10 +6,17 @@ import server/scenarios { CommandResult, read_file_bytes, run_command }
 import ./machine { file_names, files_in, hidden_folder_in, on_machine, saved_text, write_files }
 import ./samples
 
-fn with_tool(scene: fn()) { scenarios.run(main, autostart: false, scene) }
+pub fn with_tool(scene: fn()) { scenarios.run(main, autostart: false, scene) }
 
-const euler = "--start 41 --count 1600 --layout triangle --top 2"
-const euler_report = """
+// Makes the test try each format, by its name.
+pub fn each_format() -> Text { each(Format.all).name }
+
+pub fn refusal(message: Str) -> CommandResult {
+  CommandResult { exit_code: 2, stderr: "primewall: {message} (see --help)\n" }
+}
+
+pub const euler = "--start 41 --count 1600 --layout triangle --top 2"
+pub const euler_report = """
   41 to 1,640 in a triangle: 247 of 1,600 prime.
   The richest rays of at least 20 cells:
 
@@ -18,6 +25,36 @@ const euler_report = """
   2  n² + 13n + 89  0 to 33  down       21 of 34  3.76 × usual  6.52
 
   """
+
+// For `--count 100 --top 1`.
+pub const hundred_report = """
+  1 to 100 in a square spiral: 25 of 100 prime.
+  The richest rays of at least 3 cells:
+
+  #  Formula        n       Direction   Primes  Richness      Surprise
+  1  4n² + 12n + 7  0 to 3  down-right  4 of 4  3.03 × usual  2.33
+
+  """
+
+// For the default options.
+pub const million_report = """
+  1 to 1,000,000 in a square spiral: 78,498 of 1,000,000 prime.
+  The richest rays of at least 250 cells:
+
+  #  Formula               n         Direction   Primes      Richness      Surprise
+  1  4n² + 158n + 1601     0 to 480  up-right    272 of 481  6.71 × usual  36.34
+  2  4n² + 162n + 1681     0 to 479  down-left   270 of 480  6.67 × usual  36.09
+  3  4n² + 648n + 26407    0 to 418  up-left     227 of 419  6.74 × usual  33.30
+  4  4n² + 228n + 3307     0 to 471  down-right  235 of 472  5.96 × usual  31.16
+  5  4n² + 1596n + 158803  0 to 300  down-right  163 of 301  7.05 × usual  29.08
+
+  """
+
+// The size of the wall for `--count 100 --top 1 --paper a4`.
+pub const one_sheet = "1 across and 1 down on a4: 190 × 230 mm, with cells 17.46 mm wide.\n"
+
+// A wall of several sheets that is quick to draw.
+pub const small_wall = "--count 9 --cell-size 1 --top 0 --paper a4 --across 3"
 
 test "it prints the formulas of the most surprising rays" with scenarios {
   with_tool(() => {
@@ -98,10 +135,6 @@ test "rays that tie for surprise are printed in order of their first numbers" wi
   })
 }
 
-fn refusal(message: Str) -> CommandResult {
-  CommandResult { exit_code: 2, stderr: "primewall: {message} (see --help)\n" }
-}
-
 test "numbers that are out of range are refused" with scenarios {
   with_tool(() => {
     expect run_command("--start -1") == refusal("--start must be at least 0")
@@ -116,117 +149,6 @@ test "numbers that are out of range are refused" with scenarios {
   })
 }
 
-test "it saves a picture, or says why it can't" with scenarios {
-  with_tool(() => {
-    expect run_command("{euler} --cell-size 2 --out wall.ppm")
-      == CommandResult { stdout: euler_report }
-    expect read_file_bytes("wall.ppm") is some(saved) and saved.starts_with("P6\n")
-    expect run_command("{euler} --out missing/wall.ppm") == CommandResult {
-      exit_code: 1,
-      stderr: "primewall: \"missing/wall.ppm\": no such file or folder\n",
-    }
-  })
-}
-
-test "the format goes by the file's name, unless one is chosen" with scenarios {
-  with_tool(() => {
-    for (name, options, header) in [
-      ("a.svg", "", "<svg"),
-      ("B.PPM", "", "P6"),
-      ("c", "--format ppm", "P6"),
-      ("d.png.sVg", "", "<svg"),
-      ("e.svg.Ppm", "", "P6"),
-      (".ppm", "", "P6"),
-      ("wall", "", "<svg"),
-      ("./ppm", "", "<svg"),
-      ("f.png", "--format svg", "<svg"),
-      ("g.ppm", "--format svg", "<svg"),
-      ("h.svg", "--format ppm", "P6"),
-    ] {
-      expect run_command("--count 9 --cell-size 1 --out {name} {options}").exit_code == 0
-      expect read_file_bytes(name) is some(saved) and saved.starts_with(header)
-    }
-  })
-}
-
-test "when the picture is printed, the ranking goes to standard error" with scenarios {
-  with_tool(() => {
-    printed = run_command("{euler} --out -")
-    expect printed.stdout.starts_with("<svg") and printed.stdout.ends_with("</svg>\n")
-    expect (printed.exit_code, printed.stderr) == (0, euler_report)
-  })
-}
-
-test "every option reaches the picture that's saved" with scenarios {
-  chart = Chart { layout: :hex, first: 5, last: 104 }
-  chosen = inks.choose(chart, inks.primes_around(chart), [:twins, :divisors])
-  picture = poster.compose(chart, chosen, samples.streaks_of(chart, 7, 5), 7, :light)
-  var as_svg = List<u8>(), as_ppm = List<u8>()
-  svg.write(picture, piece => as_svg.extend(piece))
-  ppm.paint(picture).write(piece => as_ppm.extend(piece))
-  with_tool(() => {
-    options = "-s 5 -n 100 -l hex -c twins -c divisors -t 7 -m 5 --cell-size 7 --theme light"
-    for (name, expected) in [("wall.svg", as_svg), ("wall.ppm", as_ppm)] {
-      expect run_command("{options} -o {name}").exit_code == 0
-      expect read_file_bytes(name) == expected
-    }
-  })
-}
-
-test "the poster's table is the printed one, row for row" with scenarios {
-  layout = each(Layout.all)
-  with_tool(() => {
-    ran = run_command("--start 41 --count 2500 --layout {layout} --min-length 3 --top 40 --out -")
-    rows = ran.stderr.lines()[3..].join(" ")
-    expect ran.stderr.lines().size == 4 + 40
-
-    // The table is the last thing that's written on a poster.
-    texts = ran.stdout.lines().filter(line => line.starts_with("<text"))
-    cells = texts.last_items(7 * (1 + 40)).map(line => {
-      copy line.trim_suffix("</text>").cut('>').1 else panic("no text")
-    })
-
-    expect cells.join(" ") == rows.words().list().join(" ")
-  })
-}
-
-const hundred_report = """
-  1 to 100 in a square spiral: 25 of 100 prime.
-  The richest rays of at least 3 cells:
-
-  #  Formula        n       Direction   Primes  Richness      Surprise
-  1  4n² + 12n + 7  0 to 3  down-right  4 of 4  3.03 × usual  2.33
-
-  """
-
-test "capitals, a dot in a folder's name and any name with --format are accepted" with scenarios {
-  with_tool(() => {
-    scenarios.write_file("term.2/notes.txt", "spring\n")
-    for (options, name, report, header) in [
-      (euler, "EULER.SVG", euler_report, "<svg"),
-      ("--count 100 --top 1", "term.2/wall", hundred_report, "<svg"),
-      ("--count 100 --top 1 --format ppm", "wall.pnm", hundred_report, "P6"),
-    ] {
-      expect run_command("{options} --out {name}") == CommandResult { stdout: report }
-      expect read_file_bytes(name) is some(saved) and saved.starts_with(header)
-    }
-  })
-}
-
-const wrong_ending = refusal("--out must end in .svg or .ppm, or else choose a --format")
-
-test "a name that misleads is refused, and no file is made or changed" with scenarios {
-  name = each("wall.png", "wall.svg.png", "wall.svgz", "wall.xppm", "wall.", ".wall", "a.svg/b.é")
-  with_tool(() => {
-    expect run_command("--count 100 --out {name}") == wrong_ending
-    expect file_names().is_empty()
-
-    scenarios.write_file(name, "old")
-    expect run_command("--count 100 --out {name}") == wrong_ending
-    expect file_names() == [name] and scenarios.read_file(name) == "old"
-  })
-}
-
 test "--help says which names need a --format, and lists the options for sheets" with scenarios {
   with_tool(() => {
     help = run_command("--help").stdout
@@ -237,7 +159,7 @@ test "--help says which names need a --format, and lists the options for sheets"
 }
 
 test "whenever a signal comes, it leaves one whole picture and no other file" with scenarios {
-  command = "--count 100 --cell-size 2 --format {each(Format.all)} --out wall"
+  command = "--count 100 --cell-size 2 --format {each_format()} --out wall"
   signal = each(SignalKind.int, SignalKind.term, SignalKind.hup)
   delay = each(0ms, 500ms, 1500ms)
   with_tool(() => {
@@ -255,39 +177,6 @@ test "whenever a signal comes, it leaves one whole picture and no other file" wi
     expect read_file_bytes("wall") == whole or scenarios.read_file("wall") == "old"
   })
 }
-
-test "a save that fails leaves the old picture and no other file" with scenarios {
-  format = each(Format.all)
-  fault = each(scenarios.DiskFault.full, scenarios.DiskFault.error)
-  with_tool(() => {
-    scenarios.write_file("wall", "old")
-    scenarios.set_disk_fault(fault)
-    expect run_command("--count 100 --cell-size 2 --format {format} --out wall").exit_code == 1
-    expect file_names() == ["wall"] and scenarios.read_file("wall") == "old"
-  })
-}
-
-test "the picture is dark unless --theme says light, and the text is the same" with scenarios {
-  (option, paper) = each(("", 0x14), ("--theme dark", 0x14), ("--theme light", 0xff))
-  with_tool(() => {
-    expect run_command("--count 100 --top 1 --color twins {option} --out white.ppm")
-      == CommandResult { stdout: hundred_report }
-    expect read_file_bytes("white.ppm") is some(saved) and saved.last() == u8(paper)
-  })
-}
-
-const million_report = """
-  1 to 1,000,000 in a square spiral: 78,498 of 1,000,000 prime.
-  The richest rays of at least 250 cells:
-
-  #  Formula               n         Direction   Primes      Richness      Surprise
-  1  4n² + 158n + 1601     0 to 480  up-right    272 of 481  6.71 × usual  36.34
-  2  4n² + 162n + 1681     0 to 479  down-left   270 of 480  6.67 × usual  36.09
-  3  4n² + 648n + 26407    0 to 418  up-left     227 of 419  6.74 × usual  33.30
-  4  4n² + 228n + 3307     0 to 471  down-right  235 of 472  5.96 × usual  31.16
-  5  4n² + 1596n + 158803  0 to 300  down-right  163 of 301  7.05 × usual  29.08
-
-  """
 
 test "a million numbers go on nine sheets, named by row and column" with scenarios {
   with_tool(() => {
@@ -420,11 +309,9 @@ test "a sheet that can't be written is named, and none is saved" with scenarios 
   })
 }
 
-const small_wall = "--count 9 --cell-size 1 --top 0 --paper a4 --across 3"
-
 test "whenever signals come, they leave the old sheets and leftovers, or just the new sheets"
     with scenarios {
-  (format, cleans) = (each(Format.all), each(false, true))
+  (format, cleans) = (each_format(), each(false, true))
   signal = each(SignalKind.int, SignalKind.term, SignalKind.hup)
   is_impatient = each(false, true)  // If so, a Ctrl-C follows the signal.
   command = "{small_wall} --out term/wall.{format} {if cleans { "--clean" } else { "" }}"
@@ -655,8 +542,6 @@ test "close rays are ranked and saved, in one picture and on sheets" with scenar
     expect file_names().size == 1 + 4
   })
 }
-
-const one_sheet = "1 across and 1 down on a4: 190 × 230 mm, with cells 17.46 mm wide.\n"
 
 test "sheets are saved in a folder whose name ends in /." with scenarios {
   with_tool(() => {

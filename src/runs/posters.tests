@@ -1,0 +1,84 @@
+// Saving or printing the poster as one picture.
+import server/scenarios { CommandResult, read_file_bytes, run_command }
+import ../charts { Chart }
+import ../inks
+import ../layouts { Layout }
+import ../machine { file_names }
+import ../main { each_format, euler, euler_report, hundred_report, with_tool }
+import ../poster
+import ../ppm
+import ../samples
+import ../svg
+
+test "it saves a picture, or says why it can't" with scenarios {
+  with_tool(() => {
+    expect run_command("{euler} --cell-size 2 --out wall.ppm")
+      == CommandResult { stdout: euler_report }
+    expect read_file_bytes("wall.ppm") is some(saved) and saved.starts_with("P6\n")
+    expect run_command("{euler} --out missing/wall.ppm") == CommandResult {
+      exit_code: 1,
+      stderr: "primewall: \"missing/wall.ppm\": no such file or folder\n",
+    }
+  })
+}
+
+test "a save that fails leaves the old picture and no other file" with scenarios {
+  format = each_format()
+  fault = each(scenarios.DiskFault.full, scenarios.DiskFault.error)
+  with_tool(() => {
+    scenarios.write_file("wall", "old")
+    scenarios.set_disk_fault(fault)
+    expect run_command("--count 100 --cell-size 2 --format {format} --out wall").exit_code == 1
+    expect file_names() == ["wall"] and scenarios.read_file("wall") == "old"
+  })
+}
+
+test "when the picture is printed, the ranking goes to standard error" with scenarios {
+  with_tool(() => {
+    printed = run_command("{euler} --out -")
+    expect printed.stdout.starts_with("<svg") and printed.stdout.ends_with("</svg>\n")
+    expect (printed.exit_code, printed.stderr) == (0, euler_report)
+  })
+}
+
+test "every option reaches the picture that's saved" with scenarios {
+  chart = Chart { layout: :hex, first: 5, last: 104 }
+  chosen = inks.choose(chart, inks.primes_around(chart), [:twins, :divisors])
+  picture = poster.compose(chart, chosen, samples.streaks_of(chart, 7, 5), 7, :light)
+  var as_svg = List<u8>(), as_ppm = List<u8>()
+  svg.write(picture, piece => as_svg.extend(piece))
+  ppm.paint(picture).write(piece => as_ppm.extend(piece))
+  with_tool(() => {
+    options = "-s 5 -n 100 -l hex -c twins -c divisors -t 7 -m 5 --cell-size 7 --theme light"
+    for (name, expected) in [("wall.svg", as_svg), ("wall.ppm", as_ppm)] {
+      expect run_command("{options} -o {name}").exit_code == 0
+      expect read_file_bytes(name) == expected
+    }
+  })
+}
+
+test "the picture is dark unless --theme says light, and the text is the same" with scenarios {
+  (option, paper) = each(("", 0x14), ("--theme dark", 0x14), ("--theme light", 0xff))
+  with_tool(() => {
+    expect run_command("--count 100 --top 1 --color twins {option} --out white.ppm")
+      == CommandResult { stdout: hundred_report }
+    expect read_file_bytes("white.ppm") is some(saved) and saved.last() == u8(paper)
+  })
+}
+
+test "the poster's table is the printed one, row for row" with scenarios {
+  layout = each(Layout.all)
+  with_tool(() => {
+    ran = run_command("--start 41 --count 2500 --layout {layout} --min-length 3 --top 40 --out -")
+    rows = ran.stderr.lines()[3..].join(" ")
+    expect ran.stderr.lines().size == 4 + 40
+
+    // The table is the last thing that's written on a poster.
+    texts = ran.stdout.lines().filter(line => line.starts_with("<text"))
+    cells = texts.last_items(7 * (1 + 40)).map(line => {
+      copy line.trim_suffix("</text>").cut('>').1 else panic("no text")
+    })
+
+    expect cells.join(" ") == rows.words().list().join(" ")
+  })
+}
