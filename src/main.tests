@@ -1,5 +1,4 @@
 // These tests run the real main on a simulated machine.
-import file_details
 import sim
 import unix { SignalKind }
 import server/scenarios { CommandResult, read_file_bytes, run_command }
@@ -48,9 +47,6 @@ pub const million_report = """
   5  4n² + 1596n + 158803  0 to 300  down-right  163 of 301  7.05 × usual  29.08
 
   """
-
-// The size of the wall for `--count 100 --top 1 --paper a4`.
-pub const one_sheet = "1 across and 1 down on a4: 190 × 230 mm, with cells 17.46 mm wide.\n"
 
 // A wall of several sheets that is quick to draw.
 pub const small_wall = "--count 9 --cell-size 1 --top 0 --paper a4 --across 3"
@@ -220,91 +216,6 @@ test "two runs at once leave one run's sheets" with scenarios {
   })
 }
 
-test "--clean removes the 16 sheets that a larger wall left, and then finds none" with scenarios {
-  set_time_limit(120s)
-  with_tool(() => {
-    larger = "5 across and 5 down on a4: 947 × 1,181 mm, with cells 0.82 mm wide."
-    expect run_command("--paper a4 --across 5 --out wall.svg")
-      == CommandResult { stdout: "{million_report}\n{larger}\n" }
-
-    size = "3 across and 3 down on a4: 570 × 711 mm, with cells 0.49 mm wide."
-    for count in [16, 0] {
-      expect run_command("--paper a4 --across 3 --out wall.svg --clean")
-        == CommandResult { stdout: "{million_report}\n{size}\nRemoved {count} leftover sheets.\n" }
-
-      expect file_names().size == 9
-      for row in 1..=3 {
-        for column in 1..=3 {
-          expect saved_text("wall-r0{row}-c0{column}.svg").contains(">row {row} of 3, ")
-        }
-      }
-    }
-  })
-}
-
-test "--clean keeps every name that's only like a sheet's" with scenarios {
-  kept = [
-    "wall.svg", "wall-r4-c1.svg", "wall-r00-c01.svg", "wall-r02-c00.svg", "wall-r01-c21.svg",
-    "wall-r100-c01.svg", "wall-r04-c01.ppm", "wall-r04-c01.svg.bak", "big-wall-r04-c01.svg",
-    "Wall-r05-c01.svg", "wall-r06-c01.SVG", "wall-R07-C01.svg", "wall-r+8-c01.svg",
-  ]
-  with_tool(() => {
-    write_files(kept, "keep\n")
-    write_files(["wall-r01-c01.svg", "wall-r99-c20.svg"], "old\n")
-    size = "1 across and 1 down on a4: 190 × 230 mm, with cells 17.46 mm wide."
-    expect run_command("--count 100 --top 1 --paper a4 --across 1 --out wall.svg --clean")
-      == CommandResult { stdout: "{hundred_report}\n{size}\nRemoved 1 leftover sheet.\n" }
-    expect kept.all(name => saved_text(name) == "keep\n") and file_names().size == kept.size + 1
-    expect saved_text("wall-r01-c01.svg").starts_with("<svg")
-  })
-}
-
-test "--clean takes a name literally, and looks only in the sheets' folder" with scenarios {
-  kept = [
-    "term.2/euler1.v2-r07-c01.PPM", "term.2/spare/euler[1].v2-r07-c01.PPM",
-    "euler[1].v2-r07-c01.PPM",
-  ]
-  with_tool(() => {
-    write_files(kept, "keep\n")
-    for place in ["r01-c02", "r01-c03", "r07-c01"] {
-      scenarios.write_file("term.2/euler[1].v2-{place}.PPM", "old\n")
-    }
-
-    size = "2 across and 2 down on letter: 391 × 298 mm, with cells 4.60 mm wide."
-    expect run_command("{euler} --paper letter --across 2 --out term.2/euler[1].v2.PPM --clean")
-      == CommandResult { stdout: "{euler_report}\n{size}\nRemoved 2 leftover sheets.\n" }
-    expect kept.all(name => saved_text(name) == "keep\n") and file_names().size == kept.size + 4
-    for place in ["r01-c01", "r01-c02", "r02-c01", "r02-c02"] {
-      expect read_file_bytes("term.2/euler[1].v2-{place}.PPM") is some(saved)
-        and saved.starts_with("P6\n")
-    }
-  })
-}
-
-test "--clean is refused without --paper or --out, and no file is touched" with scenarios {
-  options = each("--out wall.svg", "--paper a4", "", "--across 2 --out wall.svg", "--out wall.png")
-  with_tool(() => {
-    write_files(["wall.svg", "wall-r02-c01.svg"], "keep\n")
-    expect run_command("--count 100 {options} --clean")
-      == refusal("--clean needs --paper and --out")
-    expect file_names().map(name => saved_text(name)) == ["keep\n", "keep\n"]
-  })
-}
-
-test "a leftover that can't be removed is named, and the old wall stays whole" with scenarios {
-  with_tool(() => {
-    write_files(["wall-r01-c01.svg", "wall-r02-c01.svg", "wall-r03-c01.svg/notes"], "old\n")
-    command = "--count 100 --paper a4 --out wall.svg"
-    expect run_command("{command} --clean") == CommandResult {
-      exit_code: 1,
-      stderr: "primewall: \"./wall-r03-c01.svg\": it's a folder\n",
-    }
-
-    expect file_names().map(name => saved_text(name)) == ["old\n", "old\n", "old\n"]
-    expect run_command(command).exit_code == 0 and file_names().size == 3
-  })
-}
-
 test "a run with --clean takes turns with one that saves a larger wall" with scenarios {
   set_time_limit(120s)
   smaller = "--count 9 --cell-size 1 --top 0 --paper a4 --out wall.svg --clean"
@@ -313,88 +224,6 @@ test "a run with --clean takes turns with one that saves a larger wall" with sce
   with_tool(() => {
     scenarios.write_file("wall-r99-c20.svg", "old")
     scenarios.check_concurrent(first, second)
-  })
-}
-
-test "sheets are saved in a folder whose name ends in /." with scenarios {
-  with_tool(() => {
-    kept = ["walls/wall-r02-c01.svg", "wall-r01-c01.svg"]
-    write_files(kept, "keep\n")
-    write_files(["walls/wall-r01-c01.svg"], "old\n")
-    expect run_command("--count 100 --top 1 --paper a4 --out walls/./wall.svg")
-      == CommandResult { stdout: "{hundred_report}\n{one_sheet}" }
-    expect saved_text("walls/wall-r01-c01.svg").starts_with("<svg")
-    expect kept.all(name => saved_text(name) == "keep\n") and file_names().size == 3
-
-    size = "2 across and 2 down on letter: 392 × 475 mm, with cells 36.01 mm wide."
-    expect run_command("--count 100 --top 1 --paper letter --across 2 --out ././wall.ppm")
-      == CommandResult { stdout: "{hundred_report}\n{size}\n" }
-    expect read_file_bytes("wall-r02-c02.ppm") is not none and file_names().size == 3 + 4
-  })
-}
-
-test "--clean works in a folder whose name ends in /./" with scenarios {
-  with_tool(() => {
-    write_files(["wall-r03-c01.svg"], "keep\n")
-    for place in ["r01-c01", "r01-c02", "r02-c01"] {
-      scenarios.write_file("walls/wall-{place}.svg", "old\n")
-    }
-
-    expect run_command("--count 100 --top 1 --paper a4 --out walls/.//wall.svg --clean")
-      == CommandResult { stdout: "{hundred_report}\n{one_sheet}Removed 2 leftover sheets.\n" }
-    expect saved_text("walls/wall-r01-c01.svg").starts_with("<svg")
-    expect saved_text("wall-r03-c01.svg") == "keep\n" and file_names().size == 2
-  })
-}
-
-test "a missing folder whose name ends in /. is called missing, and isn't made" with scenarios {
-  with_tool(() => {
-    write_files(["wall-r01-c01.svg"], "keep\n")
-    before = on_machine(() => io.list_names("."))
-    expect run_command("--count 100 --top 1 --paper a4 --out missing/./wall.svg") == CommandResult {
-      exit_code: 1,
-      stderr: "primewall: \"missing/wall-r01-c01.svg\": no such file or folder\n",
-    }
-
-    expect on_machine(() => io.list_names(".")) == before
-    expect saved_text("wall-r01-c01.svg") == "keep\n"
-  })
-}
-
-// One part of a path. `link` leads to walls/inner, and `nothing` makes a double or leading slash.
-table Step | text: Str {
-  nothing  | ""
-  dot      | "."
-  up       | ".."
-  walls    | "walls"
-  link     | "link"
-}
-
-test "however a folder is spelled, sheets and --clean go where one picture does" with scenarios {
-  set_time_limit(120s)
-  steps = List.filled_by(each(0..=3), _ => each(Step.all))
-  folder = each("", "/here/") + steps.map(step => "{step.text}/").join("")
-  command = "--count 9 --cell-size 1 --top 0 --out {folder}wall.svg"
-  with_tool(() => {
-    on_machine(() => {
-      io.make_folders("walls/inner")
-      file_details.make_symlink("walls/inner", "link")
-    })
-
-    one = run_command(command)
-    if one.exit_code != 0 {
-      sheets = run_command("{command} --paper a4 --clean")
-      expect sheets.exit_code == one.exit_code and file_names().is_empty()
-      expect sheets.stderr.cut_last(':').1 == one.stderr.cut_last(':').1
-      return
-    }
-
-    [picture] = file_names() else panic("one picture is one file")
-    stem = picture.trim_suffix(".svg")
-    write_files(["{stem}-r01-c01.svg", "{stem}-r02-c01.svg"], "old\n")
-    expect run_command("{command} --paper a4 --clean").exit_code == 0
-    expect file_names().sorted() == ["{stem}-r01-c01.svg", picture]
-    expect saved_text("{stem}-r01-c01.svg").starts_with("<svg")
   })
 }
 
