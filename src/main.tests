@@ -1,8 +1,6 @@
-// These tests run the real main on a simulated machine.
-import sim
-import unix { SignalKind }
-import server/scenarios { CommandResult, read_file_bytes, run_command }
-import ./machine { file_names, files_in, hidden_folder_in, on_machine, saved_text, write_files }
+// These tests run the real main on a simulated machine. This file has those of the ranking and the
+// options, after the helpers and expected texts that it shares with the other subjects, in runs/.
+import server/scenarios { CommandResult, run_command }
 
 pub fn with_tool(scene: fn()) { scenarios.run(main, autostart: false, scene) }
 
@@ -150,133 +148,5 @@ test "--help says which names need a --format, and lists the options for sheets"
     expect help.contains("must end in .svg or .ppm")
     expect ["--paper", "letter", "--across", "--theme", "light"].all(word => help.contains(word))
     expect help.contains("\n  --clean ")
-  })
-}
-
-test "whenever a signal comes, it leaves one whole picture and no other file" with scenarios {
-  command = "--count 100 --cell-size 2 --format {each_format()} --out wall"
-  signal = each(SignalKind.int, SignalKind.term, SignalKind.hup)
-  delay = each(0ms, 500ms, 1500ms)
-  with_tool(() => {
-    expect run_command(command).exit_code == 0
-    whole = read_file_bytes("wall")
-    scenarios.write_file("wall", "old")
-
-    // A save syncs the picture and then its folder, so it now takes two seconds.
-    scenarios.set_disk_fault(:slow(1s), optional: true)
-    running = scenarios.start_command(command)
-    scenarios.wait(delay)
-    running.signal(signal)
-    expect running.wait_for_exit(10s) == Int(signal.exit_code())
-    expect file_names() == ["wall"]
-    expect read_file_bytes("wall") == whole or scenarios.read_file("wall") == "old"
-  })
-}
-
-test "whenever signals come, they leave the old sheets and leftovers, or just the new sheets"
-    with scenarios {
-  (format, cleans) = (each_format(), each(false, true))
-  signal = each(SignalKind.int, SignalKind.term, SignalKind.hup)
-  is_impatient = each(false, true)  // If so, a Ctrl-C follows the signal.
-  command = "{small_wall} --out term/wall.{format} {if cleans { "--clean" } else { "" }}"
-  leftovers: List<Text> = if cleans { ["term/wall-r99-c20.{format}"] } else { [] }
-  with_tool(() => {
-    scenarios.write_file("term/notes.txt", "old")
-    expect run_command(command).exit_code == 0
-    new_set = files_in("term")
-    old_set = (new_set.map(file => file.0) + leftovers).map(name => (name, copy "old".bytes))
-    var outcomes = Set<Bool>()
-
-    // Each sync now takes a second, so the first signal comes after each of them in turn.
-    scenarios.set_disk_fault(:slow(1s))
-    for seconds in 0..20 {
-      for (name, contents) in old_set { scenarios.write_file(name, contents) }
-      running = scenarios.start_command(command)
-      scenarios.wait(1s * seconds + 500ms)
-      if running.exit_code() is not none { break }
-
-      running.signal(signal)
-      scenarios.wait(300ms)
-      if is_impatient and running.exit_code() is none { running.signal(:int) }
-      expect running.wait_for_exit(30s) == Int(signal.exit_code()) and running.stdout() == ""
-      expect files_in("term") == old_set or files_in("term") == new_set
-      outcomes.add(files_in("term") == new_set)
-    }
-
-    expect outcomes.size == 2
-  })
-}
-
-test "two runs at once leave one run's sheets" with scenarios {
-  with_tool(() => {
-    scenarios.check_concurrent(
-      "{small_wall} --out wall.svg",
-      "{small_wall} --theme dark --out wall.svg",
-    )
-  })
-}
-
-test "a run with --clean takes turns with one that saves a larger wall" with scenarios {
-  set_time_limit(120s)
-  smaller = "--count 9 --cell-size 1 --top 0 --paper a4 --out wall.svg --clean"
-  larger = "{small_wall} --out wall.svg {each("", "--clean")}"
-  (first, second) = each((smaller, larger), (larger, smaller))
-  with_tool(() => {
-    scenarios.write_file("wall-r99-c20.svg", "old")
-    scenarios.check_concurrent(first, second)
-  })
-}
-
-fn waiting_in(folder: Str) -> Text {
-  "primewall: waiting for another run that is saving sheets in {folder}\n"
-}
-
-test "a run that's held up by a suspended one says so, and Ctrl-C stops it" with scenarios {
-  with_tool(() => {
-    scenarios.write_file("term/notes.txt", "old")
-    scenarios.set_disk_fault(:slow(1s))
-    suspended = scenarios.start_command("{small_wall} --out term/wall.svg")
-    scenarios.wait(500ms)
-    suspended.signal(:stop)
-
-    waiting = scenarios.start_command("{small_wall} --out term/other.svg")
-    scenarios.wait(15s)
-    expect waiting.stderr() == waiting_in("term") and waiting.exit_code() is none
-    waiting.signal(:int)
-    expect waiting.wait_for_exit(1s) == 130 and waiting.stdout() == ""
-
-    suspended.signal(:cont)
-    expect suspended.wait_for_exit(30s) == 0 and suspended.stderr() == ""
-    expect not file_names().any(name => name.contains("other"))
-  })
-}
-
-test "however long it waits, a run says just that, once and in time, and then saves"
-    with scenarios {
-  set_time_limit(120s)
-  held_for = each(11s, 25s, 130m, 9s, 1s, 0s)
-  folders: List<Path> = [".", "term", "/here/café"]
-  path = each(folders)
-  folder = path.display()
-  prefix = if folder == "." { "" } else { "{folder}/" }
-  with_tool(() => {
-    scenarios.write_file("{prefix}notes.txt", "old")
-    command = "{small_wall} --out {prefix}wall.svg"
-    alone = run_command(command)
-    expect (alone.exit_code, alone.stderr) == (0, "")
-
-    // This takes the turn, as a run that's saving does.
-    waiting = on_machine(() => {
-      _turn = io.lock("{path}/")
-      started = scenarios.start_command(command)
-      scenarios.wait(min(held_for, 10s))
-      if held_for >= 10s { expect started.stderr() == waiting_in(folder) }
-      scenarios.wait(held_for - min(held_for, 10s))
-      expect started.exit_code() is none
-      started
-    })
-
-    expect waiting.wait_for_exit(10s) == 0 and waiting.stdout() == alone.stdout
-    expect waiting.stderr() == if held_for > 2s { waiting_in(folder) } else { "" }
   })
 }
