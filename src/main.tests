@@ -1,6 +1,7 @@
 // These tests run the real main on a simulated machine. This file has those of the ranking and the
 // options, after the helpers and expected texts that it shares with the other subjects, in runs/.
 import server/scenarios { CommandResult, run_command }
+import ./machine { file_names, saved_text }
 
 pub fn with_tool(scene: fn()) { scenarios.run(main, autostart: false, scene) }
 
@@ -139,6 +140,19 @@ test "numbers that are out of range are refused" with scenarios {
     expect run_command("--min-length 2") == refusal("--min-length must be at least 3")
     expect run_command("--start 9223372036854775800 --count 6")
       == refusal("the range goes past 9,223,372,036,854,775,804")
+  })
+}
+
+test "a refused run leaves the file that --out names as it was" with scenarios {
+  (options, message) = each(
+    ("--count 100 --across 2", "--across needs --paper"),
+    ("--count 9 --cell-size 1398102", "the chart would be over 4194304 pixels wide"),
+  )
+
+  with_tool(() => {
+    scenarios.write_file("wall.svg", "keep\n")
+    expect run_command("{options} --out wall.svg") == refusal(message)
+    expect file_names() == ["wall.svg"] and saved_text("wall.svg") == "keep\n"
   })
 }
 

@@ -64,6 +64,20 @@ test "--clean takes a name literally, and looks only in the sheets' folder" with
   })
 }
 
+test "--clean goes by the name's ending, and not by --format" with scenarios {
+  with_tool(() => {
+    write_files(["wall-r02-c01.svg"], "old\n")
+    write_files(["wall-r02-c01.ppm"], "keep\n")
+    options = "--count 100 --top 1 --cell-size 20 --paper a3 --format ppm --out wall.svg --clean"
+    size = "1 across and 1 down on a3: 277 × 150 mm, with cells 6.11 mm wide."
+    expect run_command(options)
+      == CommandResult { stdout: "{hundred_report}\n{size}\nRemoved 1 leftover sheet.\n" }
+    expect file_names().sorted() == ["wall-r01-c01.svg", "wall-r02-c01.ppm"]
+    expect read_file_bytes("wall-r01-c01.svg") is some(saved) and saved.starts_with("P6\n")
+    expect saved_text("wall-r02-c01.ppm") == "keep\n"
+  })
+}
+
 test "--clean is refused without --paper or --out, and no file is touched" with scenarios {
   options = each("--out wall.svg", "--paper a4", "", "--across 2 --out wall.svg", "--out wall.png")
   with_tool(() => {

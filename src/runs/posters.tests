@@ -1,24 +1,33 @@
 // Saving or printing the poster as one picture.
+import io
 import server/scenarios { CommandResult, read_file_bytes, run_command }
 import ../charts { Chart }
 import ../inks
 import ../layouts { Layout }
-import ../machine { file_names }
+import ../machine { file_names, on_machine }
 import ../main { each_format, euler, euler_report, hundred_report, with_tool }
 import ../poster
 import ../ppm
 import ../samples
 import ../svg
 
+const twenty_five_svg: [u8] = embed "twenty_five.svg"
+
 test "it saves a picture, or says why it can't" with scenarios {
   with_tool(() => {
     expect run_command("{euler} --cell-size 2 --out wall.ppm")
       == CommandResult { stdout: euler_report }
     expect read_file_bytes("wall.ppm") is some(saved) and saved.starts_with("P6\n")
-    expect run_command("{euler} --out missing/wall.ppm") == CommandResult {
+
+    before = on_machine(() => io.list_names("."))
+    unsaved = CommandResult {
       exit_code: 1,
       stderr: "primewall: \"missing/wall.ppm\": no such file or folder\n",
     }
+
+    expect run_command("{euler} --out missing/wall.ppm") == unsaved
+    expect run_command("--count 100 --out missing/wall.ppm") == unsaved
+    expect on_machine(() => io.list_names(".")) == before
   })
 }
 
@@ -38,6 +47,35 @@ test "when the picture is printed, the ranking goes to standard error" with scen
     printed = run_command("{euler} --out -")
     expect printed.stdout.starts_with("<svg") and printed.stdout.ends_with("</svg>\n")
     expect (printed.exit_code, printed.stderr) == (0, euler_report)
+  })
+}
+
+test "a small poster is printed just as it's kept here, layer by layer" with scenarios {
+  with_tool(() => {
+    printed = run_command("--count 25 --top 1 --cell-size 2 --out -")
+    expect printed.exit_code == 0 and printed.stderr.contains("Surprise")
+    expect printed.stdout.bytes == twenty_five_svg
+  })
+}
+
+test "every short option works" with scenarios {
+  with_tool(() => {
+    expect run_command("-s 0 -n 300 -l hex -m 4 -t 4 -c twins -f ppm -o wall") == CommandResult {
+      stdout: """
+        0 to 299 in a hexagonal spiral: 62 of 300 prime.
+        The richest rays of at least 4 cells:
+
+        #  Formula       n       Direction  Primes   Richness      Surprise
+        1  3n² + 7n + 3  0 to 8  down-left  7 of 9   2.45 × usual  2.45
+        2  3n² + 3n + 1  0 to 9  right      6 of 10  2.54 × usual  2.37
+        3  3n² + 9n + 5  0 to 8  right      6 of 9   2.41 × usual  2.22
+        4  3n² + 5n + 1  0 to 9  up-left    5 of 10  2.22 × usual  1.84
+
+        """,
+    }
+
+    expect file_names() == ["wall"]
+    expect read_file_bytes("wall") is some(saved) and saved.starts_with("P6\n")
   })
 }
 

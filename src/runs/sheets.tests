@@ -58,6 +58,23 @@ test "without --out, the wall's size is printed and nothing is saved" with scena
   })
 }
 
+test "a chart with no primes has a wall's size too" with scenarios {
+  with_tool(() => {
+    chart = "--start 370262 --count 111 --layout triangle --cell-size 50"
+    expect run_command("{chart} --paper letter --across 2") == CommandResult {
+      stdout: """
+        370,262 to 370,372 in a triangle: 0 of 111 prime.
+        No rays of at least 5 cells were ranked.
+
+        2 across and 2 down on letter: 392 × 264 mm, with cells 18.14 mm wide.
+
+        """,
+    }
+
+    expect file_names().is_empty()
+  })
+}
+
 test "PPM sheets are just their pieces, and a sheet outside the set stays" with scenarios {
   with_tool(() => {
     scenarios.write_file("term.2/wall.v2-r03-c01.ppm", "old\n")
