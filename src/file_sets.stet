@@ -6,16 +6,21 @@
 // The hidden folder may be deleted at any time, so a draft that's gone may never have moved in.
 import file_details
 import io
-import sockets
+import sockets { SignalQueue }
 import system
 import tasks
-import unix { SignalKind }
+import unix { Metadata, SignalKind }
 
 // Asking for a signal takes longer than writing one of an SVG's shapes.
 const bytes_between_checks = 1 << 16
 
 // A run that waits any longer for its turn says why.
 const quiet_wait = 2s
+
+type FileSet { folder: Path, hidden: Path, names: [Text], leftovers: List<Text> = [] }
+
+// The names of the old files that a swap has moved out, and of the new ones that it has moved in.
+type Moves { departed: List<Text> = [], arrived: List<Text> = [] }
 
 // `fill` writes the file at an index in `names`. A failure names the file that couldn't be saved or
 // removed. A file that's named in `cleared` but not in `names` is a leftover, and this returns how
@@ -42,31 +47,18 @@ pub fn save(
 
   // A signal only goes in a queue, so that a second Ctrl-C can't cut the cleanup short.
   sockets.receive_signals([:int, :term, :hup], signals => {
-    var received: SignalKind? = none
-    removed = set.save((at, add) => {
-      var unchecked = bytes_between_checks
-      fill(at, bytes => {
-        if unchecked >= bytes_between_checks {
-          received = signals.next(wait: 0s)
-          if received is not none { fail io.error(folder, :canceled) }
-          unchecked = 0
-        }
-
-        unchecked += bytes.size
-        add(bytes)
-      })
-    }) catch e {
-      if received is none { fail e }
-      0
-    }
-
-    if (received else signals.next(wait: 0s)) is some(signal) {
-      Signals.exit_with_signal(signal)  // This only says how the program is to end.
-      tasks.quit(signal.exit_code())
-    }
-
+    set.check_old_files()
+    set.write_drafts(signals, fill)
+    removed = set.swap_or_undo()
+    set.delete_old_files()
+    if signals.next(wait: 0s) is some(signal) { quit_by(signal) }
     removed
   })
+}
+
+fn quit_by(signal: SignalKind) -> never {
+  Signals.exit_with_signal(signal)  // This only says how the program is to end.
+  tasks.quit(signal.exit_code())
 }
 
 fn leftovers_among(found: [Text], names: [Text], cleared: Set<Text>) -> List<Text> {
@@ -100,11 +92,6 @@ fn lock(folder: Path) -> io.Lock? {
   }
 }
 
-type FileSet { folder: Path, hidden: Path, names: [Text], leftovers: List<Text> = [] }
-
-// The names of the old files that a swap has moved out, and of the new ones that it has moved in.
-type Moves { departed: List<Text> = [], arrived: List<Text> = [] }
-
 fn FileSet.place(self, name: Str) -> Path { "{@folder}/{name}" }
 fn FileSet.draft(self, at: Int) -> Path { "{@hidden}/{at}.new" }
 fn FileSet.backup(self, name: Str) -> Path { "{@hidden}/{name}" }
@@ -118,39 +105,16 @@ fn FileSet.each_of(self, names: [Text], step: fn(Int, Str) fails io.Error) {
   for at, name in names { @blaming(name, () => step(at, name)) }
 }
 
-fn FileSet.save(self, fill: fn(Int, fn([u8]) fails io.Error) fails io.Error) -> Int {
-  // Most failures are found before any work.
-  @each_of(@names + @leftovers, (_, name) => { _ = has_old_file(@place(name)) })
-  {
-    @blaming(@names[0], () => file_details.make_folder(@hidden, 0o700))
-    @each_of(@names, (at, name) => {
-      // Syncing a deleted file that's still open makes the library warn of a loss, so this closes
-      // the draft first.
-      io.stage_with(@place(name), @draft(at), durable: false, add => fill(at, add))
-      io.sync(@draft(at))
-    })
-  } catch e {
-    _ = @remove_hidden()
-    fail e
-  }
-
-  var moves = Moves {}
-  removed = @swap(edit moves) catch e {
-    @recover(moves)
-    fail e
-  }
-
-  // A leftover isn't removed while it's still in the hidden folder.
-  if not @remove_hidden() {
-    for name in @leftovers { io.remove(@backup(name), durable: false) }
-  }
-
-  removed
+// This finds most failures before any work is done. Each file is checked again as it moves out.
+fn FileSet.check_old_files(self) {
+  @each_of(@names + @leftovers, (_, name) => {
+    path = @place(name)
+    if file_details.metadata(path, follow: false) is some(found) { check_replaceable(path, found) }
+  })
 }
 
-// Fails if the name is taken by anything but a plain file that this user may write.
-fn has_old_file(path: Path) -> Bool {
-  found = file_details.metadata(path, follow: false) else return false
+// Fails for anything but a plain file that this user may write.
+fn check_replaceable(path: Path, found: Metadata) {
   match found.kind {
     // Root may write any file, but a read-only one is meant to be kept.
     :file if (found.mode & 0o222) == 0 => fail io.error(path, :denied)
@@ -159,8 +123,58 @@ fn has_old_file(path: Path) -> Bool {
     :link => fail io.error(path, :link)
     else => fail io.error(path, :not_file)
   }
+}
 
-  true
+// Writes the new files in the hidden folder. A failure removes that folder, and so does a signal,
+// which then ends the program. This is the only step that a signal can cut short.
+fn FileSet.write_drafts(
+  self,
+  signals: SignalQueue,
+  fill: fn(Int, fn([u8]) fails io.Error) fails io.Error,
+) {
+  var received: SignalKind? = none
+  {
+    @blaming(@names[0], () => file_details.make_folder(@hidden, 0o700))
+    @each_of(@names, (at, _) => @write_draft(at, signals, edit received, fill))
+  } catch e {
+    _ = @remove_hidden()
+    if received is some(signal) { quit_by(signal) }
+    fail e
+  }
+}
+
+// If a signal comes, this puts it in `received` and fails.
+fn FileSet.write_draft(
+  self,
+  at: Int,
+  signals: SignalQueue,
+  edit received: SignalKind?,
+  fill: fn(Int, fn([u8]) fails io.Error) fails io.Error,
+) {
+  var unchecked = bytes_between_checks
+  io.stage_with(@place(@names[at]), @draft(at), durable: false, add => fill(at, bytes => {
+    if unchecked >= bytes_between_checks {
+      received = signals.next(wait: 0s)
+      if received is not none { fail io.error(@folder, :canceled) }
+      unchecked = 0
+    }
+
+    unchecked += bytes.size
+    add(bytes)
+  }))
+
+  // Syncing a deleted file that's still open makes the library warn of a loss, so this waits until
+  // the draft is closed.
+  io.sync(@draft(at))
+}
+
+// Returns how many leftovers it moved out.
+fn FileSet.swap_or_undo(self) -> Int {
+  var moves = Moves {}
+  @swap(edit moves) catch e {
+    @recover(moves)
+    fail e
+  }
 }
 
 // Returns how many leftovers it moved out, since one may have been deleted in the meantime.
@@ -176,7 +190,10 @@ fn FileSet.swap(self, edit moves: Moves) -> Int {
 
 fn FileSet.move_out(self, names: [Text], edit moves: Moves) {
   @each_of(names, (_, name) => {
-    if has_old_file(@place(name)) { move(name, @place(name), @backup(name), edit moves.departed) }
+    path = @place(name)
+    found = file_details.metadata(path, follow: false) else return
+    check_replaceable(path, found)
+    move(name, path, @backup(name), edit moves.departed)
   })
 }
 
@@ -238,6 +255,13 @@ fn FileSet.has_lost(self, moves: Moves) -> Bool {
   }
 
   false
+}
+
+// By now they're in the hidden folder. A replaced file may stay there, but a leftover doesn't count
+// as removed until it's gone.
+fn FileSet.delete_old_files(self) {
+  if @remove_hidden() { return }
+  for name in @leftovers { io.remove(@backup(name), durable: false) }
 }
 
 // Nothing in it is needed by now, so a failure here is only logged, and returns false.
