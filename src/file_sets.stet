@@ -19,8 +19,11 @@ const quiet_wait = 2s
 
 type FileSet { folder: Path, hidden: Path, names: [Text], leftovers: List<Text> = [] }
 
-// The names of the old files that a swap has moved out, and of the new ones that it has moved in.
-type Moves { departed: List<Text> = [], arrived: List<Text> = [] }
+// A rename of the file that has, or is to have, this name in the set's folder.
+type Move { name: Text, from: Path, to: Path }
+
+// The old files that a swap has moved out, and the new ones that it has moved in.
+type Moves { departed: List<Move> = [], arrived: List<Move> = [] }
 
 // `fill` writes the file at an index in `names`. A failure names the file that couldn't be saved or
 // removed. A file that's named in `cleared` but not in `names` is a leftover, and this returns how
@@ -183,7 +186,7 @@ fn FileSet.swap(self, edit moves: Moves) -> Int {
   removed = moves.departed.size
   @move_out(@names, edit moves)
   @blaming(@names[0], () => io.sync_all([@hidden, @folder]))
-  @each_of(@names, (at, name) => move(name, @draft(at), @place(name), edit moves.arrived))
+  @move_in(edit moves)
   @blaming(@names[0], () => io.sync(@folder))
   removed
 }
@@ -193,25 +196,31 @@ fn FileSet.move_out(self, names: [Text], edit moves: Moves) {
     path = @place(name)
     found = file_details.metadata(path, follow: false) else return
     check_replaceable(path, found)
-    move(name, path, @backup(name), edit moves.departed)
+    make_move(Move { name, from: path, to: @backup(name) }, edit moves.departed)
+  })
+}
+
+fn FileSet.move_in(self, edit moves: Moves) {
+  @each_of(@names, (at, name) => {
+    make_move(Move { name, from: @draft(at), to: @place(name) }, edit moves.arrived)
   })
 }
 
 // A move that fails is listed too, since it may still have been made, unless something was missing.
-fn move(name: Str, from: Path, to: Path, edit moved: List<Text>) {
-  io.rename(from, to, durable: false) catch e {
-    if e.reason is not :missing { moved.push(name) }
+fn make_move(take move: Move, edit made: List<Move>) {
+  io.rename(move.from, move.to, durable: false) catch e {
+    if e.reason is not :missing { made.push(move) }
     fail e
   }
 
-  moved.push(name)
+  made.push(move)
 }
 
 // Undoes a swap that failed, and tells the user what became of any old file that isn't back.
 fn FileSet.recover(self, take moves: Moves) {
   var is_stuck = false
   @swap_back(edit moves) catch _ { is_stuck = true }
-  has_lost = @has_lost(moves) catch _ {
+  has_lost = moves.has_lost_a_file() catch _ {
     is_stuck = true
     false
   }
@@ -230,9 +239,9 @@ fn FileSet.recover(self, take moves: Moves) {
 // Only a new file that was moved in is removed, and then it's taken off the list. The old files go
 // back even if the disk can no longer sync.
 fn FileSet.swap_back(self, edit moves: Moves) {
-  for at in reverse 0..moves.arrived.size {
-    if not io.exists(@draft(at)) { io.remove(@place(@names[at]), durable: false) }
-    moves.arrived.truncate(at)
+  while moves.arrived.last() is some(move) {
+    if not io.exists(move.from) { io.remove(move.to, durable: false) }
+    _ = moves.arrived.pop()
   }
 
   io.sync(@folder) catch _ {}
@@ -248,10 +257,11 @@ fn FileSet.swap_back(self, edit moves: Moves) {
 }
 
 // Whether an old file that was moved out is neither back in its place nor in the hidden folder.
-fn FileSet.has_lost(self, moves: Moves) -> Bool {
-  for name in moves.departed {
-    is_back = not moves.arrived.has(name) and io.exists(@place(name))
-    if not is_back and not io.exists(@backup(name)) { return true }
+fn Moves.has_lost_a_file(self) -> Bool {
+  for move in @departed {
+    is_replaced = @arrived.any(arrival => arrival.name == move.name)
+    is_back = not is_replaced and io.exists(move.from)
+    if not is_back and not io.exists(move.to) { return true }
   }
 
   false
