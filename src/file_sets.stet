@@ -17,6 +17,9 @@ const bytes_between_checks = 1 << 16
 // A run that waits any longer for its turn says why.
 const quiet_wait = 2s
 
+// What becomes of the leftovers. A file is one if it has a possible name that the set doesn't use.
+pub type Leftovers = keep | remove(possible_names: Set<Text>)
+
 type FileSet { folder: Path, hidden: Path, names: [Text], leftovers: List<Text> = [] }
 
 // A rename of the file that has, or is to have, this name in the set's folder.
@@ -25,14 +28,13 @@ type Move { name: Text, from: Path, to: Path }
 // The old files that a swap has moved out, and the new ones that it has moved in.
 type Moves { departed: List<Move> = [], arrived: List<Move> = [] }
 
-// `fill` writes the file at an index in `names`. A failure names the file that couldn't be saved or
-// removed. A file that's named in `cleared` but not in `names` is a leftover, and this returns how
-// many of those it removed.
+// Returns how many leftovers it removed. `fill` writes the file at an index in `names`. A failure
+// names the file that couldn't be saved or removed.
 // After Ctrl-C, this leaves the old set or the new one, and then ends the program.
 pub fn save(
   folder: Path,
   names: [Text],
-  cleared: Set<Text>,
+  leftovers: Leftovers,
   fill: fn(Int, fn([u8]) fails io.Error) fails io.Error,
 ) -> Int {
   require not names.is_empty()
@@ -44,8 +46,8 @@ pub fn save(
   _lock = set.blaming(names[0], () => lock(folder))
 
   // Only a listing has each name's own capitals, on a disk that ignores them.
-  if not cleared.is_empty() {
-    set.leftovers = leftovers_among(io.list_names(folder), names, cleared)
+  if leftovers is :remove(possible_names) {
+    set.leftovers = leftovers_among(io.list_names(folder), names, possible_names)
   }
 
   // A signal only goes in a queue, so that a second Ctrl-C can't cut the cleanup short.
@@ -64,15 +66,15 @@ fn quit_by(signal: SignalKind) -> never {
   tasks.quit(signal.exit_code())
 }
 
-fn leftovers_among(found: [Text], names: [Text], cleared: Set<Text>) -> List<Text> {
+fn leftovers_among(found: [Text], names: [Text], possible_names: Set<Text>) -> List<Text> {
   claim every name: Text {
-    result.has(name) == (found.has(name) and cleared.has(name) and not names.has(name))
+    result.has(name) == (found.has(name) and possible_names.has(name) and not names.has(name))
   }
 
   // No file of the new set is ever taken for a leftover.
   claim every name in names { not result.has(name) }
 
-  found.filter(name => cleared.has(name) and not names.has(name))
+  found.filter(name => possible_names.has(name) and not names.has(name))
 }
 
 // Waits for as long as it takes. Returns none on a disk that has no locks.

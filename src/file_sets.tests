@@ -32,7 +32,7 @@ fn add_leftovers() {
 
 // Calls `meanwhile` as each new file is written.
 fn save_while(cleans: Bool, meanwhile: fn() fails io.Error) -> Int {
-  save("wall", names, if cleans { Set.of(possible_names) } else { Set() }, (at, add) => {
+  save("wall", names, if cleans { :remove(Set.of(possible_names)) } else { :keep }, (at, add) => {
     meanwhile()
     add("new {at}")
   })

@@ -15,8 +15,13 @@ const most_operations = 200
 
 fn save_new_set() -> u8 {
   names: List<Text> = ["a", "b", "c"]
-  cleared: List<Text> = ["a", "d", "e"]
-  _ = file_sets.save("wall", names, Set.of(cleared), (_, add) => add("new")) catch e {
+  possible_names: List<Text> = ["a", "d", "e"]
+  _ = file_sets.save(
+    "wall",
+    names,
+    :remove(Set.of(possible_names)),
+    (_, add) => add("new"),
+  ) catch e {
     return io.report(1, "{e}")
   }
 

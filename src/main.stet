@@ -4,7 +4,7 @@ import io
 import sockets
 import tasks
 import ./charts { Chart }
-import ./file_sets
+import ./file_sets { Leftovers }
 import ./inks { Coloring }
 import ./layouts { Layout }
 import ./pictures { Picture }
@@ -166,19 +166,20 @@ fn save_sheets(
   poster_name = file.text().cut_last('/').1 else file.text()
   sheets = wall.sheets()
   names = sheets.map(sheet => sheet.file_name(poster_name))
-  cleared = if clean { walls.possible_names(poster_name) } else { [] }
-  is_printed = (names + cleared).any(name => {
+  possible_names = if clean { walls.possible_names(poster_name) } else { [] }
+  leftovers: Leftovers = if clean { :remove(Set.of(possible_names)) } else { :keep }
+  is_printed = (names + possible_names).any(name => {
     path: Path = "{folder}/{name}"
     io.stat_no_follow(path)?.kind == :file and is_standard_output(path)
   })
 
   removed = match format {
-    :svg => file_sets.save(folder, names, Set.of(cleared), (at, add) => {
+    :svg => file_sets.save(folder, names, leftovers, (at, add) => {
       svg.write_sheet(picture, wall, sheets[at], add)
     })
     :ppm => {
       canvas = ppm.paint(picture)
-      file_sets.save(folder, names, Set.of(cleared), (at, add) => {
+      file_sets.save(folder, names, leftovers, (at, add) => {
         canvas.write_piece(sheets[at].piece, add)
       })
     }
