@@ -30,6 +30,11 @@ type CellSize = Int where it >= 1
 type Format = svg | ppm
 type TooManyRows { rows: Int }
 
+table WrongName        | message: LogLine {
+  misleading           | "--out must end in .svg or .ppm, or else choose a --format"
+  no_ending_for_sheets | "with --paper, --out must end in .svg or .ppm"
+}
+
 // Winds whole numbers into a spiral or a triangle, and prints the formulas of the straight rays
 // that are most surprisingly rich in primes. With --out, it also draws the chart.
 // Without --format, a name with a dot after its last slash (or anywhere, if it has no slash)
@@ -71,14 +76,17 @@ Options is cli.Cli {
   clean as "--clean"
 }
 
-// Returns none if the picture's name has an ending that promises some other format, or if sheets
-// are to be named after one that promises none.
-fn Options.picture_format(self) -> Format? {
-  claim (result is none) == (@has_misleading_name() or @has_no_ending_for_sheets())
+// Fails if the picture's name has an ending that promises some other format, or if sheets are to be
+// named after one that promises none.
+fn Options.picture_format(self) -> Format {
+  claim fails == (@has_misleading_name() or @has_no_ending_for_sheets())
 
   out = @out else return @format else :svg
-  if @paper is not none and format_by_ending(out.text()) is none { return none }
-  @format else format_named(out.text())
+  if @paper is not none and format_by_ending(out.text()) is none {
+    fail WrongName.no_ending_for_sheets
+  }
+
+  @format else format_named(out.text()) else fail WrongName.misleading
 }
 
 spec fn Options.has_no_ending_for_sheets(self) -> Bool {
@@ -228,14 +236,7 @@ fn main() -> u8 {
   }
 
   options = cli.read<Options>("primewall") catch e { return cli.report(e) }
-  format = options.picture_format() else return refuse(
-    if options.paper is none {
-      "--out must end in .svg or .ppm, or else choose a --format"
-    } else {
-      "with --paper, --out must end in .svg or .ppm"
-    }
-  )
-
+  format = options.picture_format() catch e { return refuse(e.message) }
   last = options.start + (options.count - 1)
   chart = Chart { layout: options.layout, first: options.start, last }
   cell_size = options.cell_size else poster.usual_cell_size(chart)
