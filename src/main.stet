@@ -10,9 +10,10 @@ import ./layouts { Layout }
 import ./pictures { Picture }
 import ./poster
 import ./ppm
-import ./ranking
+import ./ranking { Streak }
 import ./rays
 import ./report
+import ./sieve { Primes }
 import ./svg
 import ./themes { Theme }
 import ./walls { Across, Paper, Wall }
@@ -121,6 +122,21 @@ fn format_by_ending(name: Str) -> Format? {
   if lowered.ends_with(".ppm") { :ppm } else if lowered.ends_with(".svg") { :svg } else { none }
 }
 
+fn Options.compose(
+  self,
+  chart: Chart,
+  primes: Primes,
+  streaks: [Streak],
+  cell_size: Int,
+) -> Picture {
+  theme = @theme else if @paper is none { Theme.dark } else { Theme.light }
+  poster.compose(chart, inks.choose(chart, primes, @colorings), streaks, cell_size, theme)
+}
+
+// `summary` is printed after the ranking. A save takes standard output by printing the picture, or
+// by replacing or removing the file that standard output goes to.
+type Outcome { summary: Text = "", took_standard_output: Bool = false }
+
 // Standard output has many names, such as /dev/fd/1 and the file that it's redirected to.
 fn is_standard_output(out: Path?) -> Bool {
   path = out else return true
@@ -134,7 +150,7 @@ fn write_stderr(text: Str) {
 
 // A file is saved by way of a hidden draft. A signal would leave that behind, so here it cancels
 // the save first. Pipes and terminals have no draft and may block, so a signal ends those at once.
-fn save_or_print(out: Path?, fill: fn(fn([u8]) fails io.Error) fails io.Error) {
+fn write_stoppably(out: Path?, fill: fn(fn([u8]) fails io.Error) fails io.Error) {
   path = out else return io.with_stdout(fill)
   if io.stat(path) is some(found) and found.kind != :file { return io.save_or_print(path, fill) }
 
@@ -148,40 +164,53 @@ fn save_or_print(out: Path?, fill: fn(fn([u8]) fails io.Error) fails io.Error) {
   if received is some(signal) { Signals.exit_with_signal(signal) }
 }
 
-fn write_picture(picture: Picture, format: Format, out: Path?) {
+fn save_poster(picture: Picture, format: Format, out: Path?) -> Outcome {
+  // This comes first, since a save replaces the file.
+  took_standard_output = is_standard_output(out)
   match format {
-    :svg => save_or_print(out, add => svg.write(picture, add))
+    :svg => write_stoppably(out, add => svg.write(picture, add))
     :ppm => {
       canvas = ppm.paint(picture)  // If memory runs out here, there's no draft to leave behind.
-      save_or_print(out, add => canvas.write(add))
+      write_stoppably(out, add => canvas.write(add))
     }
+  }
+
+  Outcome { took_standard_output }
+}
+
+// `names` has one for each of a wall's sheets, in order.
+type SheetFiles { folder: Path, names: List<Text>, leftovers: Leftovers }
+
+fn SheetFiles.new(wall: Wall, out: cli.FileOrDash, clean: Bool) -> SheetFiles {
+  file = out.file() else panic("a name with no ending was refused")
+  poster_name = file.text().cut_last('/').1 else file.text()
+  SheetFiles {
+    folder: "{file.setting().parent_folder()}",
+    names: wall.sheets().map(sheet => sheet.file_name(poster_name)),
+    leftovers: if clean { :remove(Set.of(walls.possible_names(poster_name))) } else { :keep },
   }
 }
 
-// Returns whether it replaced or removed the file that standard output goes to, and how many
-// leftovers it removed.
-fn save_sheets(
-  picture: Picture,
-  wall: Wall,
-  format: Format,
-  out: cli.FileOrDash,
-  clean: Bool,
-) -> (Bool, Int) {
-  proved require wall.down() <= 99
+// Whether standard output goes to a file that saving these would replace or remove.
+fn SheetFiles.has_standard_output(self) -> Bool {
+  affected = match @leftovers {
+    :keep => @names
+    :remove(possible_names) => @names + possible_names.keys()
+  }
 
-  file = out.file() else panic("a name with no ending was refused")
-  folder: Path = "{file.setting().parent_folder()}"
-  poster_name = file.text().cut_last('/').1 else file.text()
-  sheets = wall.sheets()
-  names = sheets.map(sheet => sheet.file_name(poster_name))
-  possible_names = if clean { walls.possible_names(poster_name) } else { [] }
-  leftovers: Leftovers = if clean { :remove(Set.of(possible_names)) } else { :keep }
-  is_printed = (names + possible_names).any(name => {
-    path: Path = "{folder}/{name}"
+  affected.any(name => {
+    path: Path = "{@folder}/{name}"
     io.stat_no_follow(path)?.kind == :file and is_standard_output(path)
   })
+}
 
-  removed = match format {
+// Returns how many leftovers it removed.
+fn save_sheets(picture: Picture, wall: Wall, format: Format, files: SheetFiles) -> Int {
+  proved require wall.down() <= 99
+
+  SheetFiles { folder, names, leftovers } = files
+  sheets = wall.sheets()
+  match format {
     :svg => file_sets.save(folder, names, leftovers, (at, add) => {
       svg.write_sheet(picture, wall, sheets[at], add)
     })
@@ -192,38 +221,43 @@ fn save_sheets(
       })
     }
   }
+}
 
-  (is_printed, removed)
+// Works out the wall's size, and saves its sheets if there's an --out.
+fn make_wall(picture: Picture, format: Format, paper: Paper, options: Options) -> Outcome {
+  wall = Wall { paper, across: options.across else 1, poster: picture.frame }
+  if wall.down() > walls.most_rows { fail TooManyRows { rows: wall.down() } }
+
+  size = "\n{report.wall_size(wall, picture.grid.cell_width)}"
+  out = options.out else return Outcome { summary: size }
+
+  files = SheetFiles(wall, out, options.clean)
+  took_standard_output = files.has_standard_output()  // As for a poster, this comes first.
+  removed = save_sheets(picture, wall, format, files)
+  summary = if options.clean { size + report.leftovers(removed) } else { size }
+  Outcome { summary, took_standard_output }
+}
+
+// The ranking mustn't end up inside a picture that's printed, or in a file that's gone.
+fn print_report(ranking_text: Str, outcome: Outcome) {
+  text = ranking_text + outcome.summary
+  if outcome.took_standard_output { write_stderr(text) } else { io.with_stdout(add => add(text)) }
 }
 
 fn run(options: Options, chart: Chart, cell_size: Int, format: Format) {
   primes = inks.primes_around(chart)
   min_length = options.min_length else max(chart.outer_ring().ceil_div(2), rays.shortest_ray)
   streaks = ranking.rank(chart, primes, min_length, options.top)
-  var words = report.text(chart, primes, min_length, streaks), is_printed = false
-
-  if options.out is not none or options.paper is not none {
-    theme = options.theme else if options.paper is none { Theme.dark } else { Theme.light }
-    chosen = inks.choose(chart, primes, options.colorings)
-    picture = poster.compose(chart, chosen, streaks, cell_size, theme)
-    if options.paper is some(paper) {
-      wall = Wall { paper, across: options.across else 1, poster: picture.frame }
-      if wall.down() > walls.most_rows { fail TooManyRows { rows: wall.down() } }
-      words.add("\n{report.wall_size(wall, cell_size)}")
-      if options.out is some(out) {
-        (took_output, removed) = save_sheets(picture, wall, format, out, options.clean)
-        is_printed = took_output
-        if options.clean { words.add(report.leftovers(removed)) }
-      }
-    } else if options.out is some(out) {
-      // This comes first, since a save replaces the file.
-      is_printed = is_standard_output(out.path())
-      write_picture(picture, format, out.path())
-    }
+  ranking_text = report.text(chart, primes, min_length, streaks)
+  outcome = match (options.paper, options.out) {
+    (none, none) => Outcome {}
+    (none, some(out)) =>
+      save_poster(options.compose(chart, primes, streaks, cell_size), format, out.path())
+    (some(paper), _) =>
+      make_wall(options.compose(chart, primes, streaks, cell_size), format, paper, options)
   }
 
-  // The ranking mustn't end up inside a picture that's printed.
-  if is_printed { write_stderr(words) } else { io.with_stdout(add => add(words)) }
+  print_report(ranking_text, outcome)
 }
 
 fn refuse(reason: LogLine) -> u8 { cli.report(cli.invalid("primewall", reason)) }
