@@ -4,7 +4,9 @@ import ./geometry { Point, Rect }
 import ./pictures { Label, Outline, Patch, Picture }
 import ./ranking { Streak }
 
-// An outline is at least this wide inside. Around smaller cells, it runs over their neighbors.
+// An outline is at least this wide inside. This also decides which rays are raised. Around smaller
+// cells, an outline runs over their neighbors, which may be on another ray, so every ray is then
+// raised above the outlines.
 const narrowest_outline = 5
 
 // `cells` is the rectangle around the chart, which badges stay out of.

@@ -87,27 +87,60 @@ pub fn Picture.add_label(edit self, take label: Label) {
   @labels.push(label)
 }
 
-// Returns the inks to draw before the outlines, and those to draw after. Primes go on top however
-// large they are, since there's no limit to how many outlines may cross one. The raised rays' cells
-// of the first inks are drawn again after the outlines.
-pub fn ink_layers() -> (List<Ink>, List<Ink>) {
-  claim every ink: Ink { result.0.has(ink) != ink.means_prime }
-  claim every ink: Ink { result.1.has(ink) == ink.means_prime }
+// All of the chart's cells that have an ink, or just those on the raised rays.
+pub type Cells = all | raised
 
-  (Ink.all.filter(ink => not ink.means_prime), Ink.all.filter(ink => ink.means_prime))
+// `paper` is the background, and covers the whole frame.
+pub type Layer = paper | cells(Cells, Ink) | outlines | patches | labels
+
+// The order of drawing, in every format, from the bottom up. Primes go over the outlines however
+// large they are, since there's no limit to how many outlines may cross one. The raised rays' other
+// cells are drawn twice, and the second time over the outlines.
+pub fn layers() -> List<Layer> {
+  claim result.has(:outlines) and every ink: Ink { result.has(:cells(:all, ink)) }
+  claim every at, layer in result {
+    if layer is :cells(:all, ink) {
+      result[..at].has(:outlines) == ink.means_prime
+        and result[at..].has(:outlines) != ink.means_prime
+    }
+  }
+
+  primes = Ink.all.filter(ink => ink.means_prime)
+  others = Ink.all.filter(ink => not ink.means_prime)
+  [Layer.paper]
+    + others.map(ink => Layer.cells(:all, ink))
+    + [Layer.outlines]
+    + others.map(ink => Layer.cells(:raised, ink))
+    + primes.map(ink => Layer.cells(:all, ink))
+    + [Layer.patches, Layer.labels]
 }
 
-// Calls `visit` with the rectangle of each cell that has this ink.
-pub fn Picture.each_cell<E>(self, ink: Ink, visit: fn(Rect) fails E) {
+// Calls `visit` with the rectangle of each of a layer's cells that overlaps a window.
+pub fn Picture.each_cell_in<E>(
+  self,
+  window: Rect,
+  cells: Cells,
+  ink: Ink,
+  visit: fn(Rect) fails E,
+) {
+  match cells {
+    :raised => @each_raised_cell(window, ink, visit)
+
+    // A window that has every cell needs no search. Going by number is quicker, and it's the order
+    // in which a whole poster's SVG lists its cells.
+    :all if window == @frame => @each_cell_by_number(ink, visit)
+    :all => @each_cell_by_row(window, ink, visit)
+  }
+}
+
+fn Picture.each_cell_by_number<E>(self, ink: Ink, visit: fn(Rect) fails E) {
   for index, chosen in @inks {
     if chosen == ink { visit(@grid.place(@chart.layout.cell_of(index))) }
   }
 }
 
-// The same for the cells that overlap a window, in a time that depends on the window's size.
-pub fn Picture.each_cell_in<E>(self, window: Rect, ink: Ink, visit: fn(Rect) fails E) {
-  if window == @frame { return @each_cell(ink, visit) }
-
+// This takes a time that depends on the window's size, and not on the chart's.
+fn Picture.each_cell_by_row<E>(self, window: Rect, ink: Ink, visit: fn(Rect) fails E) {
   reach = @chart.outer_ring()  // No cell is further than this from the first, in x or in y.
   (lowest, highest) = @grid.rows_in(window)
   for y in max(lowest, -reach)..=min(highest, reach) {
@@ -119,8 +152,8 @@ pub fn Picture.each_cell_in<E>(self, window: Rect, ink: Ink, visit: fn(Rect) fai
   }
 }
 
-// The same for just the cells of the raised rays. Where rays cross, a cell is visited for each.
-pub fn Picture.each_raised_cell_in<E>(self, window: Rect, ink: Ink, visit: fn(Rect) fails E) {
+// Where rays cross, a cell is visited for each.
+fn Picture.each_raised_cell<E>(self, window: Rect, ink: Ink, visit: fn(Rect) fails E) {
   for ray in @raised_rays {
     bounds = @grid.place(ray.origin).union(@grid.place(ray.cell(ray.length - 1)))
     if not bounds.overlaps(window) { continue }

@@ -18,8 +18,8 @@ test "a window has just the cells that overlap it, each once" (
   window = Rect { left, top, width, height }
   for ink in [Ink.prime, Ink.not_prime] {
     var found = List<Rect>(), all = List<Rect>()
-    picture.each_cell_in(window, ink, cell => found.push(cell))
-    picture.each_cell(ink, cell => all.push(cell))
+    picture.each_cell_in(window, :all, ink, cell => found.push(cell))
+    picture.each_cell_by_number(ink, cell => all.push(cell))
     expect found.sorted_by(cell => (cell.top, cell.left))
       == all.filter(cell => cell.overlaps(window)).sorted_by(cell => (cell.top, cell.left))
   }

@@ -4,7 +4,7 @@ import ./font
 import ./geometry { Rect, pixel_of }
 import ./grids { Grid }
 import ./inks { Color, Ink }
-import ./pictures { Label, Outline, Picture }
+import ./pictures { Cells, Label, Outline, Picture }
 
 // Each pixel is three bytes: red, green and blue.
 pub type Canvas { frame: Rect, bytes: List<u8> }
@@ -33,25 +33,22 @@ pub fn Canvas.write_piece<E>(self, piece: Rect, add: fn([u8]) fails E) {
 pub fn paint(picture: Picture) -> Canvas {
   frame = picture.frame
   var canvas = Canvas { frame, bytes: List.filled(3 * frame.width * frame.height, u8(0)) }
-  canvas.fill(frame, picture.theme.background)
-  (below, above) = pictures.ink_layers()
-  for ink in below { canvas.paint_cells(picture, ink) }
-  for outline in picture.outlines { canvas.paint_outline(outline) }
-  for ink in below { canvas.paint_raised_cells(picture, ink) }
-  for ink in above { canvas.paint_cells(picture, ink) }
-  for patch in picture.patches { canvas.fill(patch.rect, patch.color) }
-  for label in picture.labels { canvas.paint_label(label) }
+  for layer in pictures.layers() {
+    match layer {
+      :paper => canvas.fill(frame, picture.theme.background)
+      :cells(cells, ink) => canvas.paint_cells(picture, cells, ink)
+      :outlines => for outline in picture.outlines { canvas.paint_outline(outline) }
+      :patches => for patch in picture.patches { canvas.fill(patch.rect, patch.color) }
+      :labels => for label in picture.labels { canvas.paint_label(label) }
+    }
+  }
+
   canvas
 }
 
-fn Canvas.paint_cells(edit self, picture: Picture, ink: Ink) {
+fn Canvas.paint_cells(edit self, picture: Picture, cells: Cells, ink: Ink) {
   color = picture.theme.ink_color(ink)
-  picture.each_cell(ink, cell => @paint_cell(picture.grid, cell, color))
-}
-
-fn Canvas.paint_raised_cells(edit self, picture: Picture, ink: Ink) {
-  color = picture.theme.ink_color(ink)
-  picture.each_raised_cell_in(picture.frame, ink, cell => @paint_cell(picture.grid, cell, color))
+  picture.each_cell_in(picture.frame, cells, ink, cell => @paint_cell(picture.grid, cell, color))
 }
 
 fn Canvas.paint_cell(edit self, grid: Grid, cell: Rect, color: Color) {

@@ -5,7 +5,7 @@ import ./font
 import ./geometry { Point, Rect }
 import ./grids { Grid }
 import ./inks { Color, Ink }
-import ./pictures { Label, Outline, Picture }
+import ./pictures { Cells, Label, Outline, Picture }
 import ./walls { Sheet, Wall }
 
 // Viewers slow down or give up on a path that's megabytes long.
@@ -65,47 +65,36 @@ fn trim_marks(top_left: Point, size: Point) -> Text {
 
 // Leaves out the parts of the picture that can't show in the window.
 fn write_window<E>(picture: Picture, window: Rect, add: fn([u8]) fails E) {
-  add(rect_element(picture.frame, picture.theme.background))
-  (below, above) = pictures.ink_layers()
-  for ink in below {
-    write_cells(picture, ink, visit => picture.each_cell_in(window, ink, visit), add)
-  }
-
-  for outline in picture.outlines {
-    if outline.may_show_in(window) { add(outline_element(outline)) }
-  }
-
-  for ink in below {
-    write_cells(picture, ink, visit => picture.each_raised_cell_in(window, ink, visit), add)
-  }
-
-  for ink in above {
-    write_cells(picture, ink, visit => picture.each_cell_in(window, ink, visit), add)
-  }
-
-  for patch in picture.patches {
-    if patch.rect.overlaps(window) { add(rect_element(patch.rect, patch.color)) }
-  }
-
-  for label in picture.labels {
-    if label.may_show_in(window) { add(text_element(label)) }
+  for layer in pictures.layers() {
+    match layer {
+      :paper => add(rect_element(picture.frame, picture.theme.background))
+      :cells(cells, ink) => write_cells(picture, window, cells, ink, add)
+      :outlines => for outline in picture.outlines {
+        if outline.may_show_in(window) { add(outline_element(outline)) }
+      }
+      :patches => for patch in picture.patches {
+        if patch.rect.overlaps(window) { add(rect_element(patch.rect, patch.color)) }
+      }
+      :labels => for label in picture.labels {
+        if label.may_show_in(window) { add(text_element(label)) }
+      }
+    }
   }
 }
 
-fn write_cells<E>(
-  picture: Picture,
-  ink: Ink,
-  each_cell: fn(fn(Rect) fails E) fails E,
-  add: fn([u8]) fails E,
-) {
+fn write_cells<E>(picture: Picture, window: Rect, cells: Cells, ink: Ink, add: fn([u8]) fails E) {
   fill = hex(picture.theme.ink_color(ink))
   var written = 0
-  each_shape(picture.grid, each_cell, shape => {
-    if written % shapes_per_path == 0 { add("<path fill='{fill}' d='") }
-    add(shape)
-    written += 1
-    if written % shapes_per_path == 0 { add("'/>\n") }
-  })
+  each_shape(
+    picture.grid,
+    visit => picture.each_cell_in(window, cells, ink, visit),
+    shape => {
+      if written % shapes_per_path == 0 { add("<path fill='{fill}' d='") }
+      add(shape)
+      written += 1
+      if written % shapes_per_path == 0 { add("'/>\n") }
+    },
+  )
 
   if written % shapes_per_path != 0 { add("'/>\n") }
 }
