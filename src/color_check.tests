@@ -4,8 +4,7 @@ import ./charts { Chart }
 import ./inks { Color, Coloring, Ink }
 import ./layouts { Layout }
 import ./pictures { Picture }
-import ./poster
-import ./samples
+import ./samples { picture_of }
 import ./themes { Theme }
 
 pub data Sample { picture: Picture, colorings: List<Coloring> }
@@ -28,8 +27,7 @@ pub fn each_sample() -> Sample {
   first = each(firsts)
   chart = Chart { layout: each(Layout.all), first, last: first + 250 }
   colorings = each(coloring_choices)
-  chosen = inks.choose(chart, inks.primes_around(chart), colorings)
-  picture = poster.compose(chart, chosen, [], each(1, 2, 5, 6, 7, 24), each(Theme.all))
+  picture = picture_of(chart, each(1, 2, 5, 6, 7, 24), 0, colorings, theme: each(Theme.all))
   Sample { picture, colorings }
 }
 
@@ -88,9 +86,7 @@ fn MarkedChart.chart(self) -> Chart {
 }
 
 pub fn MarkedChart.picture(self) -> Picture {
-  chart = @chart()
-  chosen = inks.choose(chart, inks.primes_around(chart), @colorings)
-  poster.compose(chart, chosen, samples.streaks_of(chart, @top, 3), @cell_size, @theme)
+  picture_of(@chart(), @cell_size, @top, @colorings, theme: @theme)
 }
 
 // The key's color for each pixel that no outline may hide: those of the primes, and with cells

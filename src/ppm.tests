@@ -3,7 +3,7 @@ import ./charts { Chart }
 import ./color_check { MarkedChart, each_sample, expect_true_colors }
 import ./inks { Coloring }
 import ./layouts { Layout }
-import ./samples { picture_of }
+import ./samples { bytes_of, picture_of }
 import ./themes { Theme }
 import ./walls { Paper, Wall }
 
@@ -78,7 +78,7 @@ test "nothing is painted off the paper" (
   top: u8,
   coloring: Coloring,
 ) {
-  picture = picture_of(Chart { layout, first, last: Int(first) + more }, size, top, coloring)
+  picture = picture_of(Chart { layout, first, last: Int(first) + more }, size, top, [coloring])
   expect paint(picture).bytes.size == 3 * picture.frame.width * picture.frame.height
 }
 
@@ -94,9 +94,9 @@ test "outlines are painted, and hide no prime" {
 // Counts the pixels of primes that change when the rays are marked, in each theme.
 fn hidden_pixels(chart: Chart, size: Int, top: Size, min_length: Int, coloring: Coloring) -> Int {
   theme = each(Theme.all)
-  plain = picture_of(chart, size, 0, coloring, theme: theme)
+  plain = picture_of(chart, size, 0, [coloring], theme: theme)
   bare = paint(plain)
-  marked = paint(picture_of(chart, size, top, coloring, min_length, theme))
+  marked = paint(picture_of(chart, size, top, [coloring], min_length, theme))
   cells = plain.grid.bounds(chart)
   var hidden = 0
   for y in cells.top..cells.bottom() {
@@ -146,9 +146,7 @@ test "an outline is painted all along its band, except over primes and rays' sma
 
 // Writes the file, and reads its pixels back.
 fn read_back(picture: Picture) -> Canvas {
-  var file = List<u8>()
-  paint(picture).write(piece => file.extend(piece))
-  canvas_in(file, picture.frame)
+  canvas_in(bytes_of(add => paint(picture).write(add)), picture.frame)
 }
 
 fn canvas_in(file: [u8], frame: Rect) -> Canvas {
@@ -166,7 +164,7 @@ test "each cell has the color that the key gives for its number" {
 
 test "every formula, number and word can be read from the pixels, dot for dot" {
   chart = Chart { layout: each(Layout.all), first: 0, last: 99 }
-  picture = picture_of(chart, each(1, 45), top: 3, coloring: each(Coloring.all))
+  picture = picture_of(chart, each(1, 45), top: 3, colorings: [each(Coloring.all)])
   expect picture.labels.count(label => label.text.contains("n²")) == 3
 
   canvas = read_back(picture)
@@ -183,9 +181,7 @@ test "every formula, number and word can be read from the pixels, dot for dot" {
 }
 
 fn Canvas.read_piece(self, piece: Rect) -> Canvas {
-  var file = List<u8>()
-  @write_piece(piece, bytes => file.extend(bytes))
-  canvas_in(file, piece)
+  canvas_in(bytes_of(add => @write_piece(piece, add)), piece)
 }
 
 test "put together, the sheets are the poster, and white past its edge" {

@@ -18,10 +18,17 @@ pub fn picture_of(
   chart: Chart,
   cell_size: Int,
   top: Size = 0,
-  coloring: Coloring = :primes,
+  colorings: [Coloring] = [:primes],
   min_length: Int = 3,
   theme: Theme = :dark,
 ) -> Picture {
-  chosen = inks.choose(chart, inks.primes_around(chart), [coloring])
+  chosen = inks.choose(chart, inks.primes_around(chart), colorings)
   poster.compose(chart, chosen, streaks_of(chart, top, min_length), cell_size, theme)
+}
+
+// Gathers all that a writer adds.
+pub fn bytes_of(write: fn(fn([u8]))) -> List<u8> {
+  var bytes = List<u8>()
+  write(piece => bytes.extend(piece))
+  bytes
 }

@@ -4,14 +4,12 @@ import ./color_check { MarkedChart, each_sample, expect_true_colors }
 import ./geometry { pixel_of }
 import ./layouts { Layout }
 import ./on_paper
-import ./samples { picture_of }
+import ./samples { bytes_of, picture_of }
 import ./themes { Theme }
 import ./walls { Across, Paper }
 
 fn source_of(picture: Picture) -> Text {
-  var bytes = List<u8>()
-  write(picture, piece => bytes.extend(piece))
-  bytes.into_text() else panic("SVG is text")
+  bytes_of(add => write(picture, add)).into_text() else panic("SVG is text")
 }
 
 // The corner of each two-pixel cell that's drawn in this color, in order.
@@ -66,7 +64,7 @@ test "primes are drawn after every outline, at any size of cell" {
   coloring = each(inks.Coloring.all)
   theme = each(Theme.all)
   lines =
-    source_of(picture_of(chart, each(1, 5, 6, 7, 25, 120), 30, coloring, theme: theme)).lines()
+    source_of(picture_of(chart, each(1, 5, 6, 7, 25, 120), 30, [coloring], theme: theme)).lines()
   last_outline = lines.find_last_where(line => line.contains("stroke=")) else panic("no outline")
   prime_inks: [Ink] = if coloring == :twins { [:twin, :lone_prime] } else { [:prime] }
   for ink in prime_inks {
@@ -241,8 +239,7 @@ test "each formula's numbers run in the direction that's printed, inside the out
 
 // Returns the tag that places a sheet's piece, what's drawn in the piece, and the rest of the file.
 fn sheet_parts(picture: Picture, wall: Wall, sheet: Sheet) -> (Text, Text, Text) {
-  var bytes = List<u8>()
-  write_sheet(picture, wall, sheet, piece => bytes.extend(piece))
+  bytes = bytes_of(add => write_sheet(picture, wall, sheet, add))
   lines = (bytes.utf8() else panic("SVG is text")).lines()
   start = lines.find_last_where(line => line.starts_with("<svg")) else panic("no piece")
   end = lines.find("</svg>") else panic("the piece doesn't end")
@@ -262,7 +259,7 @@ fn Shape.comes_near(self, window: Rect) -> Bool {
 
 test "each pixel of a sheet's piece has the poster's color, and no shape is there for nothing" {
   chart = Chart { layout: each(Layout.all), first: 1, last: 150 }
-  picture = picture_of(chart, each(1, 5, 7), 2, :divisors, theme: each(Theme.all))
+  picture = picture_of(chart, each(1, 5, 7), 2, [:divisors], theme: each(Theme.all))
   wall = Wall { paper: :a4, across: 20, poster: picture.frame }
   (cells, rects) = shapes_in(source_of(picture))
   poster = rects[..1] + cells + rects[1..]
@@ -404,7 +401,7 @@ test "primes and rays' small cells go over the outlines, on the poster and on it
 test "on sheets, five close rays keep the colors of their counts of divisors" {
   set_time_limit(120s)
   chart = Chart { layout: :triangle, first: 59, last: 2_000_058 }
-  picture = picture_of(chart, 1, 5, :divisors, 707, :light)
+  picture = picture_of(chart, 1, 5, [:divisors], 707, :light)
   on_sheets = pixels_on_sheets(picture, :a3, 2)
   for number in samples.ray_numbers(chart, 5, 707) {
     cell = picture.grid.place(chart.cell_of(number))

@@ -2,8 +2,7 @@ import ./charts { Chart }
 import ./color_check { coloring_choices, firsts }
 import ./layouts { Layout }
 import ./pictures { Label, Outline, Patch, Picture }
-import ./poster
-import ./samples { streaks_of }
+import ./samples { picture_of, streaks_of }
 
 // The light that a color gives off in red, green and blue, from 0 to 1.
 fn light_of(color: Color) -> List<F64> {
@@ -85,10 +84,10 @@ test "in light, a prime has 3:1 against every other number that can appear with 
 fn each_poster_in(themes: [Theme]) -> List<Picture> {
   first = each(firsts)
   chart = Chart { layout: each(Layout.all), first, last: first + 250 }
-  chosen = inks.choose(chart, inks.primes_around(chart), each(coloring_choices))
-  streaks = streaks_of(chart, light_markers.size, 3)
-  expect streaks.size == light_markers.size
-  themes.map(theme => poster.compose(chart, chosen, streaks, 50, theme))
+  colorings = each(coloring_choices)
+  top = light_markers.size
+  expect streaks_of(chart, top, 3).size == top
+  themes.map(theme => picture_of(chart, 50, top, colorings, theme: theme))
 }
 
 // The colors of whatever badges and cells a label touches, or else the paper's.

@@ -2,13 +2,11 @@
 import io
 import server/scenarios { CommandResult, read_file_bytes, run_command }
 import ../charts { Chart }
-import ../inks
 import ../layouts { Layout }
 import ../machine { file_names, on_machine }
 import ../main { each_format, euler, euler_report, hundred_report, with_tool }
-import ../poster
 import ../ppm
-import ../samples
+import ../samples { bytes_of, picture_of }
 import ../svg
 
 const twenty_five_svg: [u8] = embed "twenty_five.svg"
@@ -81,11 +79,10 @@ test "every short option works" with scenarios {
 
 test "every option reaches the picture that's saved" with scenarios {
   chart = Chart { layout: :hex, first: 5, last: 104 }
-  chosen = inks.choose(chart, inks.primes_around(chart), [:twins, :divisors])
-  picture = poster.compose(chart, chosen, samples.streaks_of(chart, 7, 5), 7, :light)
-  var as_svg = List<u8>(), as_ppm = List<u8>()
-  svg.write(picture, piece => as_svg.extend(piece))
-  ppm.paint(picture).write(piece => as_ppm.extend(piece))
+  picture =
+    picture_of(chart, 7, top: 7, colorings: [:twins, :divisors], min_length: 5, theme: :light)
+  as_svg = bytes_of(add => svg.write(picture, add))
+  as_ppm = bytes_of(add => ppm.paint(picture).write(add))
   with_tool(() => {
     options = "-s 5 -n 100 -l hex -c twins -c divisors -t 7 -m 5 --cell-size 7 --theme light"
     for (name, expected) in [("wall.svg", as_svg), ("wall.ppm", as_ppm)] {

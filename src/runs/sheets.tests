@@ -7,7 +7,7 @@ import ../charts { Chart }
 import ../machine { file_names, files_in, hidden_folder_in, on_machine, saved_text }
 import ../main { euler, euler_report, million_report, refusal, with_tool }
 import ../ppm
-import ../samples
+import ../samples { bytes_of, picture_of }
 import ../svg
 import ../themes { Theme }
 import ../walls { Wall }
@@ -103,7 +103,7 @@ test "PPM sheets are just their pieces, and a sheet outside the set stays" with 
 
 test "each file has its own piece, in --format, and light unless --theme says dark" with scenarios {
   (option, theme) = each(("", Theme.light), ("--theme dark", Theme.dark))
-  picture = samples.picture_of(Chart { layout: :hex, first: 1, last: 100 }, 7, 5, theme: theme)
+  picture = picture_of(Chart { layout: :hex, first: 1, last: 100 }, 7, 5, theme: theme)
   wall = Wall { paper: :a3, across: 3, poster: picture.frame }
   with_tool(() => {
     options = "-n 100 -l hex --cell-size 7 --paper a3 --across 3 {option}"
@@ -111,9 +111,8 @@ test "each file has its own piece, in --format, and light unless --theme says da
     expect run_command("{options} --format ppm --out .svg").exit_code == 0
     expect file_names().size == 2 * wall.sheets().size
     for sheet in wall.sheets() {
-      var as_svg = List<u8>(), as_ppm = List<u8>()
-      svg.write_sheet(picture, wall, sheet, bytes => as_svg.extend(bytes))
-      ppm.paint(picture).write_piece(sheet.piece, bytes => as_ppm.extend(bytes))
+      as_svg = bytes_of(add => svg.write_sheet(picture, wall, sheet, add))
+      as_ppm = bytes_of(add => ppm.paint(picture).write_piece(sheet.piece, add))
       expect read_file_bytes("a-r0{sheet.row}-c0{sheet.column}.ppm") == as_svg
       expect read_file_bytes("-r0{sheet.row}-c0{sheet.column}.svg") == as_ppm
     }
