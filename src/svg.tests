@@ -5,12 +5,41 @@ import ./geometry { pixel_of }
 import ./layouts { Layout }
 import ./on_paper
 import ./samples { bytes_of, picture_of }
+import ./svg_reader {
+  attribute, number_in, pixels_over_outlines, shapes_in, strokes_in, top_color, writings_in,
+}
 import ./themes { Theme }
 import ./walls { Across, Paper }
 
 fn source_of(picture: Picture) -> Text {
   bytes_of(add => write(picture, add)).into_text() else panic("SVG is text")
 }
+
+// Returns the tag that places a sheet's piece, what's drawn in the piece, and the rest of the file.
+fn sheet_parts(picture: Picture, wall: Wall, sheet: Sheet) -> (Text, Text, Text) {
+  bytes = bytes_of(add => write_sheet(picture, wall, sheet, add))
+  lines = (bytes.utf8() else panic("SVG is text")).lines()
+  start = lines.find_last_where(line => line.starts_with("<svg")) else panic("no piece")
+  end = lines.find("</svg>") else panic("the piece doesn't end")
+  (lines[start], lines[start + 1..end].join("\n"), (lines[..start] + lines[end + 1..]).join("\n"))
+}
+
+// What `pixels_over_outlines` finds on all the sheets that show part of the chart.
+fn pixels_on_sheets(picture: Picture, paper: Paper, across: Across) -> Map<(Int, Int), Color> {
+  wall = Wall { paper, across, poster: picture.frame }
+  var pixels = Map<(Int, Int), Color>()
+  for sheet in wall.sheets() {
+    if not sheet.piece.overlaps(picture.grid.bounds(picture.chart)) { continue }
+    for pixel, color in pixels_over_outlines(sheet_parts(picture, wall, sheet).1, sheet.piece) {
+      pixels[pixel] = color
+    }
+  }
+
+  pixels
+}
+
+// Text is centered to a whole pixel.
+fn is_near(one: Point, other: Point) -> Bool { (one - other).length() < 1.0 }
 
 // The corner of each two-pixel cell that's drawn in this color, in order.
 fn corners(source: Str, color: Color) -> List<(Int, Int)> {
@@ -73,72 +102,6 @@ test "primes are drawn after every outline, at any size of cell" {
   }
 }
 
-// A filled shape, with its corners in clockwise order.
-data Shape { corners: List<Point>, color: Color }
-
-fn attribute(element: Str, name: Str) -> Str {
-  (_, some(rest)) = element.cut_text(" {name}='") else panic("no such attribute")
-  rest.cut('\'').0
-}
-
-fn number_in(word: Str) -> F64 { word.to_float() else panic("not a number") }
-
-// Follows one closed part of a path, from just after its M.
-fn corners_of(path: Str) -> List<Point> {
-  var corners = List<Point>(), at = vec2(0.0, 0.0)
-  for step in "l{path}".replace("h", ";h").replace("v", ";v").replace("l", ";l")[1..].split(';') {
-    numbers = step[1..].trim_suffix("z").words().map(word => number_in(word))
-    for move in numbers.chunks(if step[0] == 'l' { 2 } else { 1 }) {
-      at = at + match step[0] {
-        'h' => vec2(move[0], 0.0)
-        'v' => vec2(0.0, move[0])
-        else => vec2(move[0], move[1])
-      }
-
-      corners.push(at)
-    }
-  }
-
-  corners
-}
-
-// Returns the shapes of the cells, and the plain rectangles, each in the order that they're drawn.
-fn shapes_in(source: Str) -> (List<Shape>, List<Shape>) {
-  var cells = List<Shape>(), rects = List<Shape>()
-  for line in source.lines() {
-    if not line.starts_with("<rect") and not line.starts_with("<path fill='#") { continue }
-
-    color = u32(attribute(line, "fill")[1..].parse_digits(16) else panic("not a color"))
-    if line.starts_with("<rect") {
-      [x, y, width, height] = ["x", "y", "width", "height"].map(name => copy attribute(line, name))
-        else panic("there are four")
-      rects.push(Shape { corners: corners_of("{x} {y}h{width}v{height}h-{width}z"), color })
-    } else {
-      for path in attribute(line, "d")[1..].split('M') {
-        cells.push(Shape { corners: corners_of(path), color })
-      }
-    }
-  }
-
-  (cells, rects)
-}
-
-fn Shape.side(self, at: Int) -> Point { @corners[(at + 1) % @corners.size] - @corners[at] }
-
-fn cross(one: Point, other: Point) -> F64 { one.x * other.y - one.y * other.x }
-
-fn Shape.covers(self, point: Point) -> Bool {
-  for at, corner in @corners {
-    if cross(@side(at), point - corner) <= 0.0 { return false }
-  }
-
-  true
-}
-
-fn Shape.area(self) -> F64 {
-  List.filled_by(@corners.size, at => cross(@corners[at], @side(at))).sum() / 2.0
-}
-
 test "each cell has the color that the key gives for its number, and nothing else is drawn there" {
   sample = each_sample()
   (cells, rects) = shapes_in(source_of(sample.picture))
@@ -168,35 +131,6 @@ test "hexagons of any size meet three to a corner, with no gaps or overlaps" {
     }
   }
 }
-
-data Writing { text: Text, center: Point, color: Text }
-
-fn writings_in(source: Str) -> List<Writing> {
-  source.lines().filter(line => line.starts_with("<text")).map(line => {
-    (_, some(text)) = line.trim_suffix("</text>").cut('>') else panic("no text")
-    x = number_in(attribute(line, "x")) + number_in(attribute(line, "textLength")) / 2.0
-    y = number_in(attribute(line, "y")) - number_in(attribute(line, "font-size")) * 7.0 / 18.0
-    Writing { text, center: vec2(x, y), color: attribute(line, "fill") }
-  })
-}
-
-// The middle of each end of a stroked band.
-data Stroke { from: Point, to: Point, color: Text }
-
-fn strokes_in(source: Str) -> List<Stroke> {
-  source.lines().filter(line => line.starts_with("<path fill='none'")).map(line => {
-    words = attribute(line, "d").trim_chars(ascii_set("Mz")).split_in(ascii_set("LA ")).list()
-    corners = [0, 2, 9, 11].map(at => vec2(number_in(words[at]), number_in(words[at + 1])))
-    Stroke {
-      from: (corners[0] + corners[3]).scale(0.5),
-      to: (corners[1] + corners[2]).scale(0.5),
-      color: attribute(line, "stroke"),
-    }
-  })
-}
-
-// Text is centered to a whole pixel.
-fn is_near(one: Point, other: Point) -> Bool { (one - other).length() < 1.0 }
 
 test "the numbers are written where winding them on paper puts them" {
   chart = Chart { layout: each(Layout.all), first: 41, last: 400 }
@@ -235,26 +169,6 @@ test "each formula's numbers run in the direction that's printed, inside the out
   }
 
   expect directions.size == direction_count
-}
-
-// Returns the tag that places a sheet's piece, what's drawn in the piece, and the rest of the file.
-fn sheet_parts(picture: Picture, wall: Wall, sheet: Sheet) -> (Text, Text, Text) {
-  bytes = bytes_of(add => write_sheet(picture, wall, sheet, add))
-  lines = (bytes.utf8() else panic("SVG is text")).lines()
-  start = lines.find_last_where(line => line.starts_with("<svg")) else panic("no piece")
-  end = lines.find("</svg>") else panic("the piece doesn't end")
-  (lines[start], lines[start + 1..end].join("\n"), (lines[..start] + lines[end + 1..]).join("\n"))
-}
-
-// The color of the last shape over the middle of a pixel, or none if the paper shows.
-fn top_color(shapes: [Shape], x: Int, y: Int) -> Color? {
-  shapes.last_where(shape => shape.covers(vec2(F64(x) + 0.5, F64(y) + 0.5)))?.color
-}
-
-fn Shape.comes_near(self, window: Rect) -> Bool {
-  var bounds = Rect.square_around(@corners[0], 0)
-  for corner in @corners { bounds = bounds.union(Rect.square_around(corner, 0)) }
-  bounds.overlaps(window)
 }
 
 test "each pixel of a sheet's piece has the poster's color, and no shape is there for nothing" {
@@ -351,37 +265,6 @@ test "a sheet is the paper's size, with its piece, trim marks and label inside t
     expect baseline - size >= 5.0 and baseline + size / 2.0 <= 10.0
     expect 10.0 < number_in(attribute(label, "x")) < 20.0
   }
-}
-
-// The color of each pixel of a window that a rectangular cell covers after the last outline.
-fn pixels_over_outlines(source: Str, window: Rect) -> Map<(Int, Int), Color> {
-  lines = source.lines()
-  last_outline = lines.find_last_where(line => line.contains("stroke=")) else 0
-  var pixels = Map<(Int, Int), Color>()
-  for shape in shapes_in(lines[last_outline..].join("\n")).0 {
-    (from, to) = (shape.corners[0], shape.corners[2])
-    for y in max(pixel_of(from.y), window.top)..min(pixel_of(to.y), window.bottom()) {
-      for x in max(pixel_of(from.x), window.left)..min(pixel_of(to.x), window.right()) {
-        pixels[(x, y)] = shape.color
-      }
-    }
-  }
-
-  pixels
-}
-
-// The same for all the sheets that show part of the chart.
-fn pixels_on_sheets(picture: Picture, paper: Paper, across: Across) -> Map<(Int, Int), Color> {
-  wall = Wall { paper, across, poster: picture.frame }
-  var pixels = Map<(Int, Int), Color>()
-  for sheet in wall.sheets() {
-    if not sheet.piece.overlaps(picture.grid.bounds(picture.chart)) { continue }
-    for pixel, color in pixels_over_outlines(sheet_parts(picture, wall, sheet).1, sheet.piece) {
-      pixels[pixel] = color
-    }
-  }
-
-  pixels
 }
 
 test "primes and rays' small cells go over the outlines, on the poster and on its sheets" (
