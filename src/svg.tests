@@ -42,17 +42,12 @@ fn pixels_on_sheets(picture: Picture, paper: Paper, across: Across) -> Map<(Int,
 fn is_near(one: Point, other: Point) -> Bool { (one - other).length() < 1.0 }
 
 // The corner of each two-pixel cell that's drawn in this color, in order.
-fn corners(source: Str, color: Color) -> List<(Int, Int)> {
+fn cells_in(source: Str, color: Color) -> List<(Int, Int)> {
   var found = List<(Int, Int)>()
-  for line in source.lines() {
-    path = line.strip_prefix("<path fill='{hex(color)}' d='M") else continue
-    expect path.ends_with("z'/>")
-    for shape in path.split('M') {
-      numbers = shape.replace("h", " ").replace("v", " ").words().filter_map(word => word.to_int())
-      [left, top, width, height] = numbers else panic("not a rectangle")
-      for x in left..left + width by 2 {
-        for y in top..top + height by 2 { found.push((x, y)) }
-      }
+  for shape in shapes_in(source).0.filter(shape => shape.color == color) {
+    rect = shape.rect()
+    for x in rect.left..rect.right() by 2 {
+      for y in rect.top..rect.bottom() by 2 { found.push((x, y)) }
     }
   }
 
@@ -71,8 +66,8 @@ test "every number is drawn once, in its own cell and color" {
   }
 
   source = source_of(picture)
-  expect corners(source, Ink.prime.on_dark) == primes.sorted()
-  expect corners(source, Ink.not_prime.on_dark) == others.sorted()
+  expect cells_in(source, Ink.prime.on_dark) == primes.sorted()
+  expect cells_in(source, Ink.not_prime.on_dark) == others.sorted()
   expect Set.of(primes + others).size == chart.count()
 }
 
@@ -85,7 +80,7 @@ test "an outline runs down Euler's column, under its primes" {
   (before, after) = source.cut_text(
     "M4.25 2.50L4.25 80.50A3.25 3.25 0 0 1 -2.25 80.50L-2.25 2.50A3.25 3.25 0 0 1 4.25 2.50z"
   )
-  expect after is not none and corners(before, Ink.prime.on_dark).is_empty()
+  expect after is not none and cells_in(before, Ink.prime.on_dark).is_empty()
 }
 
 test "primes are drawn after every outline, at any size of cell" {

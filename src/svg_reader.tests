@@ -44,6 +44,7 @@ pub fn shapes_in(source: Str) -> (List<Shape>, List<Shape>) {
         else panic("there are four")
       rects.push(Shape { corners: corners_of("{x} {y}h{width}v{height}h-{width}z"), color })
     } else {
+      expect attribute(line, "d").starts_with("M") and line.ends_with("z'/>")
       for path in attribute(line, "d")[1..].split('M') {
         cells.push(Shape { corners: corners_of(path), color })
       }
@@ -51,6 +52,15 @@ pub fn shapes_in(source: Str) -> (List<Shape>, List<Shape>) {
   }
 
   (cells, rects)
+}
+
+// The shape must be an upright rectangle, on whole pixels.
+pub fn Shape.rect(self) -> Rect {
+  (left, top) = (pixel_of(@corners[0].x), pixel_of(@corners[0].y))
+  (right, bottom) = (pixel_of(@corners[2].x), pixel_of(@corners[2].y))
+  expected = [(left, top), (right, top), (right, bottom), (left, bottom)]
+  expect @corners == expected.map(((x, y)) => vec2(F64(x), F64(y)))
+  Rect { left, top, width: right - left, height: bottom - top }
 }
 
 fn Shape.side(self, at: Int) -> Point { @corners[(at + 1) % @corners.size] - @corners[at] }
@@ -86,9 +96,9 @@ pub fn pixels_over_outlines(source: Str, window: Rect) -> Map<(Int, Int), Color>
   last_outline = lines.find_last_where(line => line.contains("stroke=")) else 0
   var pixels = Map<(Int, Int), Color>()
   for shape in shapes_in(lines[last_outline..].join("\n")).0 {
-    (from, to) = (shape.corners[0], shape.corners[2])
-    for y in max(pixel_of(from.y), window.top)..min(pixel_of(to.y), window.bottom()) {
-      for x in max(pixel_of(from.x), window.left)..min(pixel_of(to.x), window.right()) {
+    rect = shape.rect()
+    for y in max(rect.top, window.top)..min(rect.bottom(), window.bottom()) {
+      for x in max(rect.left, window.left)..min(rect.right(), window.right()) {
         pixels[(x, y)] = shape.color
       }
     }
