@@ -23,6 +23,22 @@ fn Canvas.count(self, rect: Rect, color: Color) -> Int {
   count
 }
 
+fn canvas_in(file: [u8], frame: Rect) -> Canvas {
+  header = "P6\n{frame.width} {frame.height}\n255\n"
+  pixels = file.strip_prefix(header) else panic("the header is wrong")
+  expect pixels.size == 3 * frame.width * frame.height
+  Canvas { frame, bytes: pixels }
+}
+
+// Writes the file, and reads its pixels back.
+fn read_back(picture: Picture) -> Canvas {
+  canvas_in(bytes_of(add => paint(picture).write(add)), picture.frame)
+}
+
+fn Canvas.read_piece(self, piece: Rect) -> Canvas {
+  canvas_in(bytes_of(add => @write_piece(piece, add)), piece)
+}
+
 test "at the smallest size, each number is exactly one pixel of the right color" {
   chart = Chart { layout: each(Layout.all), first: 1, last: 1000 }
   picture = picture_of(chart, 1)
@@ -82,6 +98,57 @@ test "nothing is painted off the paper" (
   expect paint(picture).bytes.size == 3 * picture.frame.width * picture.frame.height
 }
 
+test "each cell has the color that the key gives for its number" {
+  sample = each_sample()
+  canvas = read_back(sample.picture)
+  expect_true_colors(sample, (x, y) => canvas.color_at(x, y))
+}
+
+test "every formula, number and word can be read from the pixels, dot for dot" {
+  chart = Chart { layout: each(Layout.all), first: 0, last: 99 }
+  picture = picture_of(chart, each(1, 45), top: 3, colorings: [each(Coloring.all)])
+  expect picture.labels.count(label => label.text.contains("n²")) == 3
+
+  canvas = read_back(picture)
+  for label in picture.labels {
+    var dots = Set<(Int, Int)>()
+    font.each_dot(label.text, (x, y) => dots.add((x, y)))
+    for y in 0..label.bounds().height {
+      for x in 0..label.bounds().width {
+        is_inked = canvas.color_at(label.left + x, label.top + y) == label.color
+        expect is_inked == dots.has((x / label.scale, y / label.scale))
+      }
+    }
+  }
+}
+
+test "put together, the sheets are the poster, and white past its edge" {
+  poster = paint(picture_of(Chart { layout: :hex, first: 1, last: 200 }, 7, top: 2))
+  frame = poster.frame
+  wall = Wall { paper: each(Paper.all), across: each(1, 2, 3, 7, 20), poster: frame }
+  pieces = wall.sheets().map(sheet => poster.read_piece(sheet.piece))
+  (width, height) = (pieces[0].frame.width, pieces[0].frame.height)
+  rows = pieces.size / wall.across
+  expect wall.across * width >= frame.width and rows * height >= frame.height
+
+  for y in 0..rows * height {
+    for x in 0..wall.across * width {
+      sheet = pieces[y / height * wall.across + x / width]
+      is_on_poster = x < frame.width and y < frame.height
+      expect sheet.color_at(sheet.frame.left + x % width, sheet.frame.top + y % height)
+        == if is_on_poster { poster.color_at(frame.left + x, frame.top + y) } else { 0xffffff }
+    }
+  }
+}
+
+test "a piece that's wholly past the poster's edge is white" {
+  poster = paint(picture_of(Chart { layout: :square, first: 1, last: 9 }, 1))
+  piece = Rect { ..poster.frame, left: poster.frame.right() + each(0, 1), width: 4 }
+  expect poster.read_piece(piece).bytes.all(byte => byte == 255)
+}
+
+// The rest are about what outlines may hide.
+
 test "outlines are painted, and hide no prime" {
   chart = Chart { layout: each(Layout.all), first: 1, last: 10_000 }
   picture = picture_of(chart, 1, top: 5, min_length: 20)
@@ -121,94 +188,6 @@ test "no outline or badge hides part of a prime, at any size of cell" {
   expect hidden_pixels(chart, each(1, 2, 3, 5, 6, 7, 12, 25, 60), 9, 3, each(:primes, :twins)) == 0
 }
 
-test "an outline is painted all along its band, except over primes and rays' small cells" {
-  chart = Chart { layout: each(Layout.all), first: 1, last: 120 }
-  size = each(1, 6, 25)
-  picture = Picture { ..picture_of(chart, size, top: 4), patches: [], labels: [] }
-  on_rays =
-    samples.ray_numbers(chart, 4, 3).map(number => picture.grid.place(chart.cell_of(number)))
-  bare = paint(Picture { ..picture, outlines: [] })
-  for outline in picture.outlines {
-    marked = paint(Picture { ..picture, outlines: [outline] })
-    around = outline.bounds().grown(2)
-    for y in around.top..around.bottom() {
-      for x in around.left..around.right() {
-        distance = outline.distance_to(vec2(F64(x) + 0.5, F64(y) + 0.5))
-        under = bare.color_at(x, y)
-        is_behind = under == Ink.prime.on_dark
-          or (size == 1 and on_rays.has(Rect { left: x, top: y, width: 1, height: 1 }))
-        shows = outline.radius <= distance <= outline.outer_radius() and not is_behind
-        expect marked.color_at(x, y) == if shows { outline.color } else { under }
-      }
-    }
-  }
-}
-
-// Writes the file, and reads its pixels back.
-fn read_back(picture: Picture) -> Canvas {
-  canvas_in(bytes_of(add => paint(picture).write(add)), picture.frame)
-}
-
-fn canvas_in(file: [u8], frame: Rect) -> Canvas {
-  header = "P6\n{frame.width} {frame.height}\n255\n"
-  pixels = file.strip_prefix(header) else panic("the header is wrong")
-  expect pixels.size == 3 * frame.width * frame.height
-  Canvas { frame, bytes: pixels }
-}
-
-test "each cell has the color that the key gives for its number" {
-  sample = each_sample()
-  canvas = read_back(sample.picture)
-  expect_true_colors(sample, (x, y) => canvas.color_at(x, y))
-}
-
-test "every formula, number and word can be read from the pixels, dot for dot" {
-  chart = Chart { layout: each(Layout.all), first: 0, last: 99 }
-  picture = picture_of(chart, each(1, 45), top: 3, colorings: [each(Coloring.all)])
-  expect picture.labels.count(label => label.text.contains("n²")) == 3
-
-  canvas = read_back(picture)
-  for label in picture.labels {
-    var dots = Set<(Int, Int)>()
-    font.each_dot(label.text, (x, y) => dots.add((x, y)))
-    for y in 0..label.bounds().height {
-      for x in 0..label.bounds().width {
-        is_inked = canvas.color_at(label.left + x, label.top + y) == label.color
-        expect is_inked == dots.has((x / label.scale, y / label.scale))
-      }
-    }
-  }
-}
-
-fn Canvas.read_piece(self, piece: Rect) -> Canvas {
-  canvas_in(bytes_of(add => @write_piece(piece, add)), piece)
-}
-
-test "put together, the sheets are the poster, and white past its edge" {
-  poster = paint(picture_of(Chart { layout: :hex, first: 1, last: 200 }, 7, top: 2))
-  frame = poster.frame
-  wall = Wall { paper: each(Paper.all), across: each(1, 2, 3, 7, 20), poster: frame }
-  pieces = wall.sheets().map(sheet => poster.read_piece(sheet.piece))
-  (width, height) = (pieces[0].frame.width, pieces[0].frame.height)
-  rows = pieces.size / wall.across
-  expect wall.across * width >= frame.width and rows * height >= frame.height
-
-  for y in 0..rows * height {
-    for x in 0..wall.across * width {
-      sheet = pieces[y / height * wall.across + x / width]
-      is_on_poster = x < frame.width and y < frame.height
-      expect sheet.color_at(sheet.frame.left + x % width, sheet.frame.top + y % height)
-        == if is_on_poster { poster.color_at(frame.left + x, frame.top + y) } else { 0xffffff }
-    }
-  }
-}
-
-test "a piece that's wholly past the poster's edge is white" {
-  poster = paint(picture_of(Chart { layout: :square, first: 1, last: 9 }, 1))
-  piece = Rect { ..poster.frame, left: poster.frame.right() + each(0, 1), width: 4 }
-  expect poster.read_piece(piece).bytes.all(byte => byte == 255)
-}
-
 test "a ray keeps its colors where the outline of a close one runs along it" {
   chart = Chart { layout: :triangle, first: 41, last: 2_000_040 }
   picture = picture_of(chart, 1, top: 5, min_length: 707)
@@ -223,6 +202,30 @@ test "a ray keeps its colors where the outline of a close one runs along it" {
   for number in samples.ray_numbers(chart, 5, 707) {
     pixel = picture.grid.place(chart.cell_of(number))
     expect canvas.color_at(pixel.left, pixel.top) == color_check.key_color(number, [:primes], :dark)
+  }
+}
+
+test "an outline is painted all along its band, except over primes and rays' small cells" {
+  chart = Chart { layout: each(Layout.all), first: 1, last: 120 }
+  size = each(1, 4, 5, 6, 25)
+  picture = Picture { ..picture_of(chart, size, top: 4), patches: [], labels: [] }
+  on_rays =
+    samples.ray_numbers(chart, 4, 3).map(number => picture.grid.place(chart.cell_of(number)))
+  bare = paint(Picture { ..picture, outlines: [] })
+  for outline in picture.outlines {
+    marked = paint(Picture { ..picture, outlines: [outline] })
+    around = outline.bounds().grown(2)
+    for y in around.top..around.bottom() {
+      for x in around.left..around.right() {
+        distance = outline.distance_to(vec2(F64(x) + 0.5, F64(y) + 0.5))
+        under = bare.color_at(x, y)
+        pixel = Rect { left: x, top: y, width: 1, height: 1 }
+        is_behind =
+          under == Ink.prime.on_dark or (size < 5 and on_rays.any(cell => cell.overlaps(pixel)))
+        shows = outline.radius <= distance <= outline.outer_radius() and not is_behind
+        expect marked.color_at(x, y) == if shows { outline.color } else { under }
+      }
+    }
   }
 }
 
