@@ -1,6 +1,7 @@
 #!/bin/sh
 # Makes charts at full size, works out each printed formula, and has `factor` recount its primes.
 set -eu
+. "$(dirname "$0")/helpers.sh"
 
 if ! command -v factor > /dev/null; then
   echo "this machine has no factor command" > "$SKIP_FILE"
@@ -17,10 +18,7 @@ check_chart() {
 
   while IFS='|' read -r formula last_n primes; do
     found=$(for n in $(seq 0 "$last_n"); do echo $(($formula)); done | factor | grep -c ': [0-9]*$')
-    if [ "$found" != "$primes" ]; then
-      echo "$*: $formula gives $found primes, but the report says $primes"
-      exit 1
-    fi
+    [ "$found" = "$primes" ] || fail "$*: $formula gives $found primes, but the report says $primes"
   done < rows
 }
 

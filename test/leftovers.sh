@@ -1,8 +1,8 @@
 #!/bin/sh
 # Clears away leftovers on a real disk: the most there can be, odd names and ones that must stay.
 set -eu
+. "$(dirname "$0")/helpers.sh"
 
-fail() { echo "$*"; exit 1; }
 clean() { "$PROGRAM" --count 9 --paper a4 --clean --out "$1"; }
 
 # The largest wall gives way to one sheet.
@@ -27,9 +27,8 @@ echo old > stuck/wall-r01-c01.svg
 echo old > stuck/wall-r02-c01.svg
 for make in 'mkdir' 'mkfifo' 'ln -s wall-r02-c01.svg' 'ln -s missing' 'install -m 444 /dev/null'; do
   $make stuck/wall-r03-c01.svg
-  code=0
-  clean stuck/wall.svg > report 2> err || code=$?
-  [ $code = 1 ] && [ ! -s report ] && grep -q wall-r03-c01.svg err || fail "$make: $code $(cat err)"
+  expect_exit 1 clean stuck/wall.svg
+  [ ! -s out ] && grep -q wall-r03-c01.svg err || fail "$make: $(cat out err)"
   [ "$(ls -A stuck | wc -l)" -eq 3 ] || fail "$make: it left" $(ls -A stuck)
   for row in 01 02; do echo old | cmp - stuck/wall-r$row-c01.svg; done
   rm -rf stuck/wall-r03-c01.svg

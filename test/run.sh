@@ -1,22 +1,7 @@
 #!/bin/sh
 # Tests the output and exit codes of the built program, $PROGRAM. It runs in an empty folder.
 set -eu
-
-# Runs a command, saves what it prints in the files out and err, and checks its exit code.
-expect_exit() {
-  expected_code=$1
-  shift
-  code=0
-  "$@" > out 2> err || code=$?
-  if [ "$code" != "$expected_code" ]; then
-    echo "$*: expected exit code $expected_code, but got $code: $(cat err)"
-    exit 1
-  fi
-}
-
-expect_text() {
-  grep -qF -- "$2" "$1" || { echo "expected '$2' in $1, but got: $(cat "$1")"; exit 1; }
-}
+. "$(dirname "$0")/helpers.sh"
 
 expect_exit 0 "$PROGRAM" --count 1000
 expect_text out '168 of 1,000 prime'
@@ -31,7 +16,7 @@ set -- $(head -n 3 wall.ppm)
 
 # /dev/stdout is another name for `-`.
 expect_exit 0 "$PROGRAM" --count 9 --out /dev/stdout
-[ "$(tail -n 1 out)" = '</svg>' ] || { echo "the picture ends with: $(tail -n 1 out)"; exit 1; }
+[ "$(tail -n 1 out)" = '</svg>' ] || fail "the picture ends with: $(tail -n 1 out)"
 
 expect_exit 1 "$PROGRAM" --count 9 --out missing/wall.svg
 expect_text err 'no such file or folder'

@@ -1,8 +1,7 @@
 #!/bin/sh
 # Saves sheets on a real disk: at full size, under odd names, and when it's stopped.
 set -eu
-
-fail() { echo "$*"; exit 1; }
+. "$(dirname "$0")/helpers.sh"
 
 # One sheet across is the poster's rows in order, and then white.
 tall='--count 40000 --min-length 3 --top 300 --theme dark'
@@ -17,9 +16,8 @@ head -c "$size" joined | cmp - pixels
 # The most sheets there can be are saved, and one more row is refused.
 mkdir most
 most='--count 40000 --min-length 3 --paper a4 --across 20 --out most/wall.svg'
-code=0
-"$PROGRAM" $most --top 614 > report 2> err || code=$?
-[ $code = 2 ] && grep -q 'need 100 rows' err && [ -z "$(ls -A most)" ] || fail "$(cat err)"
+expect_exit 2 "$PROGRAM" $most --top 614
+grep -q 'need 100 rows' err && [ -z "$(ls -A most)" ] || fail "$(cat err)"
 "$PROGRAM" $most --top 606 > report
 [ "$(ls -A most | wc -l)" -eq 1980 ] && [ -f most/wall-r99-c20.svg ] || fail "$(tail -n 1 report)"
 
@@ -38,9 +36,8 @@ name=$(printf 'caf\351 1')
 
 # A sheet isn't saved through a link, which would change some other file.
 ln -s ../poster.svg odd/linked-r01-c01.svg
-code=0
-"$PROGRAM" --count 9 --paper a0 --out odd/linked.svg 2> err || code=$?
-[ $code = 1 ] && [ "$(wc -l < err)" -eq 1 ] && grep -q 'linked-r01-c01.svg": .*link' err || fail "$(cat err)"
+expect_exit 1 "$PROGRAM" --count 9 --paper a0 --out odd/linked.svg
+[ "$(wc -l < err)" -eq 1 ] && grep -q 'linked-r01-c01.svg": .*link' err || fail "$(cat err)"
 rm odd/linked-r01-c01.svg
 
 # The ranking isn't lost if standard output is a sheet.
@@ -53,10 +50,9 @@ mkdir stopped
 echo old > stopped/wall-r01-c01.svg
 "$PROGRAM" --count 10000000 --color divisors --paper a4 --across 3 --out stopped/wall.svg \
   > printed 2>&1 &
-while [ "$(ls -A stopped)" = wall-r01-c01.svg ] && [ ! -s printed ]; do sleep 0.01; done
+wait_for_save stopped/wall-r01-c01.svg printed
 kill -TERM $!
-code=0
-wait $! || code=$?
-[ $code = 143 ] && [ ! -s printed ] || fail "it exited with $code: $(cat printed)"
+expect_exit 143 wait $!
+[ ! -s printed ] || fail "it printed: $(cat printed)"
 [ "$(ls -A stopped)" = wall-r01-c01.svg ] || fail "it left" $(ls -A stopped)
 echo old | cmp - stopped/wall-r01-c01.svg

@@ -1,12 +1,11 @@
 #!/bin/sh
 # However the picture's place is named, the picture and the ranking each arrive whole, and apart.
 set -eu
+. "$(dirname "$0")/helpers.sh"
 
 draw() { "$PROGRAM" --count 100 --cell-size 2 --format $format --out "$1"; }
 
-expect_same() {
-  cmp -s "$1" "$2" || { echo "--format $format --out $name: $1 isn't just the $2"; exit 1; }
-}
+expect_same() { cmp -s "$1" "$2" || fail "--format $format --out $name: $1 isn't just the $2"; }
 
 ln -s /dev/stdout link_to_stream
 ln -s out link_to_file

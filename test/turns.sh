@@ -1,19 +1,19 @@
 #!/bin/sh
 # Suspends a run on a real disk. Another waits for it, and its hidden folder is deleted meanwhile.
 set -eu
+. "$(dirname "$0")/helpers.sh"
 
 saving='' waiting=''
 trap 'kill -KILL $saving $waiting 2> /dev/null || true' EXIT
-fail() { echo "$*"; exit 1; }
 
 mkdir 'our walls'
 echo old > 'our walls/wall-r01-c01.svg'
 
 # Once the save has begun, it has seconds of work left.
 "$PROGRAM" --count 10000000 --color divisors --paper a4 --across 3 --out 'our walls/wall.svg' \
-  > report 2> err &
+  > report 2> saving_err &
 saving=$!
-while [ "$(ls -A 'our walls')" = wall-r01-c01.svg ] && [ ! -s err ]; do sleep 0.01; done
+wait_for_save 'our walls/wall-r01-c01.svg' saving_err
 kill -STOP $saving
 
 # The same folder, spelled another way, takes the same turns.
@@ -24,11 +24,10 @@ sleep 12
 
 rm -r 'our walls'/.saving~*
 kill -CONT $saving
-code=0
-wait $saving || code=$?
+expect_exit 1 wait $saving
 saving=''
-[ $code = 1 ] && [ ! -s report ] && [ "$(wc -l < err)" -eq 1 ] && grep -q wall-r0 err \
-  || fail "it exited with $code: $(cat err)"
+[ ! -s report ] && [ "$(wc -l < saving_err)" -eq 1 ] && grep -q wall-r0 saving_err \
+  || fail "it printed: $(cat report saving_err)"
 echo old | cmp - 'our walls/wall-r01-c01.svg'
 
 wait $waiting
