@@ -1,4 +1,5 @@
-// Winds a chart and ranks its rays from the words of NOTES.md, with none of the program's code.
+// Winds a chart and ranks its rays from the words of NOTES.md and README.md, with none of the
+// program's code.
 import ./by_hand
 import ./charts { Chart }
 import ./layouts { Layout }
