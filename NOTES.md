@@ -15,7 +15,7 @@ None.
 9. A name that's refused makes no file and changes none.
 10. Trimmed and put together, the sheets are exactly the poster. No part is missing, and none appears twice.
 11. A failed run never leaves a mix of old and new sheets. If it fails before its new wall is in place, it destroys no old sheet or leftover.
-12. No run replaces or removes a sheet or a leftover that's read-only, or is a folder, a link or a pipe. It names the first that it finds, and saves and removes nothing. A link isn't followed, and a file that nobody has permission to write is read-only even for root.
+12. No run replaces or removes a sheet or a leftover that's read-only, or is a folder, a link or a pipe. If one is in its way, it names the first, and saves and removes nothing. A link isn't followed, and a file that nobody has permission to write is read-only even for root.
 13. `--clean` removes nothing but leftovers, as README.md defines them.
 14. `--clean` answers for the leftovers that are there when its turn comes. After it succeeds, none of those remains, and the printed count is the number that it removed. One that arrives later may stay.
 15. Where sheets are saved doesn't depend on how their folder is spelled. Every spelling that works for one picture works for sheets, and for `--clean`.
